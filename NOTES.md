@@ -1,0 +1,27 @@
+# Notes
+
+## Open questions about the spec
+- **Which way does the pass go?** The spec gives its speed and one point, but no heading. Each pixel
+  shows the worst heading: the most that either axis is asked for *at that point*, by any straight
+  pass through it. That is also the peak of the whole pass that comes nearest to the keyhole there.
+  (The peak along *every* pass through a point would be unbounded everywhere, since one of them goes
+  on to hit the keyhole.)
+- **Are the other mounts' keyholes unreachable too?** The spec names only the zenith of the
+  altitude-azimuth map. The rate is just as unbounded at the celestial pole for an equatorial mount,
+  and at both ends of an X-Y mount's fixed axis, so the pixels that hold those are unreachable too.
+- **Which way does the X-Y mount stand?** Its fixed axis is taken to lie north to south.
+
+## Rules that must always hold
+1. A pixel is sky exactly when its center lies within the dome's circle.
+2. A faster rate never falls in a lower band.
+3. Every rate at or above the motor limit gets the limit color, and no slower rate does.
+4. The zenith of the altitude-azimuth map is drawn as unreachable, and never as a finite rate.
+5. No pass through a point needs more there than the map says, and some pass needs that much.
+6. The legend tells the truth: a color stands for the rates that are printed beside it.
+
+## Other rules
+- A center that is exactly on the circle is within it. Those pixels are on the horizon.
+- A rate is rounded to the nearest thousandth of a degree per second before it's given a color.
+- One motor limit applies to both axes of all three mounts.
+- The pass's speed is measured against the ground, so the Earth's turning isn't added to it.
+- Mounts are ideal: they have no end stops, cable wrap, pier to hit or limit on acceleration.
