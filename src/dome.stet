@@ -1,0 +1,46 @@
+// The sky as a disk of pixels, seen by someone who looks straight up: north is at the top and east
+// is on the left. Elevation falls evenly from the zenith, in the middle, to the horizon.
+import vectors { Vec3, vec2, vec3 }
+import extra/space
+
+pub const max_radius = 2000
+
+pub type Radius = Int where 1 <= it <= max_radius
+
+// Any row or column of an image, counted from the middle of its dome.
+pub type Offset = i32
+
+// A pixel, by how far its center is to the right of the zenith and above it.
+pub data Pixel { right: Offset, up: Offset }
+
+pub const zenith = Pixel { right: 0, up: 0 }
+
+// The circle is centered on a pixel's center, so every dome has exactly one zenith pixel.
+pub data Dome { radius: Radius }
+
+pub fn Dome.is_sky(self, pixel: Pixel) -> Bool {
+  claim result == (pixel.right * pixel.right + pixel.up * pixel.up <= @radius * @radius)
+
+  right = Int(pixel.right)
+  up = Int(pixel.up)
+  right * right <= @radius * @radius - up * up
+}
+
+// Returns the unit vector that a pixel's center looks along. In this sky frame, x is east, y is
+// north and z is up.
+pub fn Dome.direction(self, pixel: Pixel) -> Vec3<F64> {
+  offset = vec2(-F64(pixel.right), F64(pixel.up))
+  bearing = offset.normalize() else return vec3(0.0, 0.0, 1.0)
+  slope = space.direction_from_degrees(90.0 - 90.0 * offset.length() / F64(@radius))
+  Vec3.of(bearing * slope.x, slope.y)
+}
+
+// Returns how far an elevation is from the zenith, to the nearest pixel. One that's below the
+// horizon is outside the circle.
+pub fn Dome.pixels_from_zenith(self, elevation: Elevation) -> Offset {
+  distance = (F64(@radius) * (90.0 - elevation) / 90.0).round()
+  Offset(distance.to_int(0, 2 * @radius) else panic("the nadir is two radii from the zenith"))
+}
+
+// Degrees above the horizon.
+pub type Elevation = F64 where -90.0 <= it <= 90.0

@@ -1,0 +1,40 @@
+const dome = Dome { radius: 90 }
+
+test "a center on the circle is sky, and the next one out isn't" {
+  small = Dome { radius: 5 }
+  sign = each(-1, 1)
+  expect small.is_sky(Pixel { right: Offset(3 * sign), up: 4 })
+  expect small.is_sky(Pixel { right: 0, up: Offset(5 * sign) })
+  expect not small.is_sky(Pixel { right: 1, up: Offset(5 * sign) })
+  expect not small.is_sky(Pixel { right: Offset(4 * sign), up: 4 })
+}
+
+test "north is at the top and east is on the left" {
+  expect dome.direction(zenith) == vec3(0.0, 0.0, 1.0)
+  expect dome.direction(Pixel { right: 0, up: 90 }) == vec3(0.0, 1.0, 0.0)
+  expect dome.direction(Pixel { right: -90, up: 0 }) == vec3(1.0, 0.0, 0.0)
+}
+
+test "elevation falls evenly toward the horizon" {
+  degrees = each(0..=90)
+  distance = dome.pixels_from_zenith(Elevation(F64(degrees)))
+  expect distance == 90 - degrees
+
+  direction = dome.direction(Pixel { right: distance, up: 0 })
+  expect (direction.z - F64(degrees).to_radians().sin()).abs() < 1e-12
+}
+
+test "every sky pixel looks along a unit vector that isn't below the horizon" {
+  for right in -90..=90 {
+    for up in -90..=90 {
+      pixel = Pixel { right: Offset(right), up: Offset(up) }
+      direction = dome.direction(pixel)
+      expect (direction.length() - 1.0).abs() < 1e-12
+      expect dome.is_sky(pixel) == (direction.z >= 0.0)
+    }
+  }
+}
+
+expect dome.pixels_from_zenith(-90.0) == 180
+expect dome.pixels_from_zenith(40.4) == 50
+expect dome.pixels_from_zenith(40.6) == 49
