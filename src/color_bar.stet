@@ -1,0 +1,70 @@
+// Sorts rates into bands, from the pass's own speed up to the motor limit.
+import ./color { Color, band_count }
+
+// Degrees per second, as a whole number of thousandths.
+pub type Rate = Decimal(3)
+pub type Speed = Rate where it > 0, "has to be above 0"
+
+// What a mount needs at one point of the sky.
+pub type Demand = finite(Rate) | unbounded
+
+// The bands from 0 up are the ramp's, and the last is for the limit and all that's above it.
+pub type Band = Int where 0 <= it <= band_count
+pub const limit_band: Band = band_count
+
+pub type ColorBar {
+  pub readonly limit: Rate,
+  // Where each of the ramp's bands begins. If there are few thousandths to share out, some begin
+  // together, and all but the last of those are empty.
+  pub readonly starts: [Rate; band_count],
+}
+
+// No point of the sky needs less than the pass's speed, so the bar begins there. Rates soar near a
+// keyhole, so each band is a fixed multiple of the last. Equal steps would put most of the sky in
+// the lowest band.
+pub fn ColorBar.new(speed: Speed, limit: Speed) -> ColorBar {
+  claim result.limit == limit
+
+  lowest = min(speed.units, limit.units)
+  ratio = F64(limit.units) / F64(lowest)
+  var starts = [Rate.units(lowest); band_count]
+  for band in 1..band_count {
+    start = F64(lowest) * ratio.pow(F64(band) / F64(band_count))
+
+    // A float can't hold every Int, so a huge one may round to just outside the bar.
+    starts[band] = Rate.units(start.round().to_int_clamped(starts[band - 1].units, limit.units))
+  }
+
+  ColorBar { limit, starts }
+}
+
+pub fn ColorBar.band(self, rate: Rate) -> Band {
+  claim (result == limit_band) == (rate >= @limit)
+
+  if rate >= @limit { return limit_band }
+  for band in reverse 1..band_count {
+    if rate >= @starts[band] { return band }
+  }
+
+  0
+}
+
+pub proof fn faster_is_never_a_lower_band(bar: ColorBar, slower: Rate, faster: Rate) {
+  require slower <= faster
+  claim bar.band(slower) <= bar.band(faster)
+}
+
+pub fn band_color(band: Band) -> Color {
+  if band == limit_band { color.limit } else { color.ramp[band] }
+}
+
+pub fn ColorBar.color(self, demand: Demand) -> Color {
+  claim (result == color.unreachable) == (demand is :unbounded)
+  claim (result == color.limit) == (demand is :finite(rate) and rate >= @limit)
+  claim if demand is :finite(rate) { result == band_color(@band(rate)) }
+
+  match demand {
+    :finite(rate) => band_color(@band(rate))
+    :unbounded => color.unreachable
+  }
+}
