@@ -1,0 +1,72 @@
+// What one mount needs at each pixel of the dome, and the colors that show it.
+import ./canvas { Canvas }
+import ./color { Color }
+import ./color_bar { ColorBar, Demand, Rate, Speed }
+import ./dome { Dome, Offset, Pixel }
+import ./mount { Mount }
+
+pub data SkyMap { mount: Mount, dome: Dome, speed: Speed, bar: ColorBar }
+
+pub fn SkyMap.demand(self, pixel: Pixel) -> Demand {
+  claim if @mount.kind is :alt_az and pixel == dome.zenith { result is :unbounded }
+
+  if @mount.has_keyhole_in(@dome, pixel) { return :unbounded }
+  gain = @mount.peak_gain(@dome.direction(pixel)) else return :unbounded
+
+  // The carried axis alone can need the pass's whole speed, so anything less is rounding error. A
+  // rate that's too large for an Int is past every limit, and so is the largest Int.
+  :finite(Rate.units((F64(@speed.units) * gain).round().to_int_clamped(low: @speed.units)))
+}
+
+pub fn SkyMap.color(self, pixel: Pixel) -> Color { @bar.color(@demand(pixel)) }
+
+// Paints the sky around a zenith at (zenith_x, zenith_y), and leaves every other pixel as it was.
+pub fn SkyMap.paint(self, edit image: Canvas, zenith_x: Int, zenith_y: Int) {
+  claim image.width == old image.width and image.rows.size == old image.rows.size
+  claim every y in 0..image.rows.size {
+    every x in 0..image.width {
+      image.rows[y][x] == @color_over((old image).rows[y][x], x - zenith_x, zenith_y - y)
+    }
+  }
+
+  spec before = image
+  for y in 0..image.rows.size {
+    invariant image.width == before.width and image.rows.size == before.rows.size
+    invariant every row in y..image.rows.size { image.rows[row] == before.rows[row] }
+    invariant every row in 0..y {
+      every x in 0..image.width {
+        image.rows[row][x] == @color_over(before.rows[row][x], x - zenith_x, zenith_y - row)
+      }
+    }
+
+    @paint_row(edit image, y, zenith_x, Offset(zenith_y - y))
+  }
+}
+
+fn SkyMap.paint_row(self, edit image: Canvas, y: Int, zenith_x: Int, up: Offset) {
+  require 0 <= y < image.rows.size
+  claim image.width == old image.width and image.rows.size == old image.rows.size
+  claim every row in 0..image.rows.size { row == y or image.rows[row] == (old image).rows[row] }
+  claim every x in 0..image.width {
+    image.rows[y][x] == @color_over((old image).rows[y][x], x - zenith_x, up)
+  }
+
+  spec before = image
+  for x in 0..image.width {
+    invariant image.width == before.width and image.rows.size == before.rows.size
+    invariant every row in 0..image.rows.size { row == y or image.rows[row] == before.rows[row] }
+    invariant every left in x..image.width { image.rows[y][left] == before.rows[y][left] }
+    invariant every done in 0..x {
+      image.rows[y][done] == @color_over(before.rows[y][done], done - zenith_x, up)
+    }
+
+    pixel = Pixel { right: Offset(x - zenith_x), up }
+    if @dome.is_sky(pixel) { image.set(x, y, @color(pixel)) }
+  }
+}
+
+// What a pixel has to show: its rate's color if it's within the circle, or else what's behind it.
+pub spec fn SkyMap.color_over(self, behind: Color, right: Int, up: Int) -> Color {
+  if right * right + up * up > @dome.radius * @dome.radius { return behind }
+  @color(Pixel { right: Offset(right), up: Offset(up) })
+}
