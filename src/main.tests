@@ -1,0 +1,60 @@
+// These tests run the real main on a simulated machine.
+import server/scenarios { CommandResult, check_concurrent, read_file_bytes, run_command }
+
+fn with_tool(scene: fn()) {
+  scenarios.run(main, autostart: false, files: [("taken", "a file")], scene)
+}
+
+test "each mount's map is saved under its own name" with scenarios {
+  with_tool(() => {
+    expect run_command("a/b --speed 1.5 --limit 4 --latitude -33.9 --radius 150")
+      == CommandResult {}
+    for (kind, name) in [(Kind.alt_az, "alt-az"), (:equatorial, "equatorial"), (:x_y, "x-y")] {
+      map = SkyMap {
+        mount: Mount(kind, -33.9),
+        dome: Dome { radius: 150 },
+        speed: 1.5,
+        bar: ColorBar(1.5, 4),
+      }
+
+      expect read_file_bytes("a/b/{name}.ppm") == picture.draw(map).image.to_ppm()
+    }
+  })
+}
+
+test "a bad option is refused, and nothing is saved" with scenarios {
+  (options, message) = each(
+    ("--limit 5 --latitude 40", "--speed is needed"),
+    ("--speed 0 --limit 5 --latitude 40", "--speed: has to be above 0"),
+    ("--speed 1 --limit -5 --latitude 40", "--limit: has to be above 0"),
+    (
+      "--speed 1.0001 --limit 5 --latitude 0",
+      "--speed has to be a number with at most 3 decimal places",
+    ),
+    ("--speed 1 --limit 5 --latitude 90.1", "--latitude: has to be from -90 to 90"),
+    ("--speed 1 --limit 5 --latitude nan", "--latitude has to be a number, such as 0.5 or 1e-8"),
+    ("--speed 1 --limit 5 --latitude 40 --radius 2001", "--radius must be 150 to 2000"),
+  )
+  with_tool(() => {
+    expect run_command("maps {options}")
+      == CommandResult { exit_code: 2, stderr: "keyhole: {message} (see --help)\n" }
+    expect read_file_bytes("maps/alt-az.ppm") is none
+  })
+}
+
+test "a folder that can't be made is reported" with scenarios {
+  with_tool(() => {
+    expect run_command("taken --speed 1 --limit 5 --latitude 40")
+      == CommandResult { exit_code: 1, stderr: "keyhole: \"taken\": it isn't a folder\n" }
+  })
+}
+
+test "two runs at once leave the maps of just one of them" with scenarios {
+  set_time_limit(120s)
+  with_tool(
+    () => check_concurrent(
+      "maps --speed 1 --limit 5 --latitude 40 --radius 150",
+      "maps --speed 2 --limit 3 --latitude 10 --radius 150",
+    )
+  )
+}
