@@ -32,3 +32,4 @@ pub const ramp: List<Color> = List.filled_by(band_count, ramp_color)
 pub const limit = Color.of(srgb(0xd7263d))
 pub const unreachable = Color.of(shading.white)
 pub const background = Color.of(srgb(0x0d1017))
+pub const ink = Color.of(srgb(0xd5dae3))

@@ -18,12 +18,16 @@ pub type ColorBar {
   // together, and all but the last of those are empty.
   pub readonly starts: [Rate; band_count],
 }
+  claim every band in 0..band_count { @starts[band] <= @limit }
+  claim every low in 0..band_count {
+    every high in low..band_count { @starts[low] <= @starts[high] }
+  }
 
 // No point of the sky needs less than the pass's speed, so the bar begins there. Rates soar near a
 // keyhole, so each band is a fixed multiple of the last. Equal steps would put most of the sky in
 // the lowest band.
 pub fn ColorBar.new(speed: Speed, limit: Speed) -> ColorBar {
-  claim result.limit == limit
+  claim result.limit == limit and result.starts[0] == min(speed, limit)
 
   lowest = min(speed.units, limit.units)
   ratio = F64(limit.units) / F64(lowest)
@@ -52,6 +56,24 @@ pub fn ColorBar.band(self, rate: Rate) -> Band {
 pub proof fn faster_is_never_a_lower_band(bar: ColorBar, slower: Rate, faster: Rate) {
   require slower <= faster
   claim bar.band(slower) <= bar.band(faster)
+}
+
+// The rates from `slowest` to `fastest`, both included.
+pub data Span { slowest: Rate, fastest: Rate }
+
+// Returns the rates that fall in one of the ramp's bands, or none if it's empty.
+pub fn ColorBar.span(self, band: Band) -> Span? {
+  require band < limit_band
+
+  end = if band + 1 == limit_band { @limit } else { @starts[band + 1] }
+  if end == @starts[band] { return none }
+  Span { slowest: @starts[band], fastest: end - 0.001 }
+}
+
+pub proof fn a_span_holds_just_its_bands_rates(bar: ColorBar, band: Band, rate: Rate) {
+  require band < limit_band, rate >= bar.starts[0]
+  claim (bar.band(rate) == band)
+    == (bar.span(band) is some(span) and span.slowest <= rate <= span.fastest)
 }
 
 pub fn band_color(band: Band) -> Color {

@@ -25,7 +25,7 @@ Options is cli.Cli {
   radius as "--radius PIXELS"
 }
 
-type Radius = Int where 150 <= it <= dome.max_radius
+type Radius = Int where picture.min_radius <= it <= dome.max_radius
 
 fn save_maps(options: Options, folder: Path) {
   io.make_folders(folder)

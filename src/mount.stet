@@ -19,6 +19,7 @@ pub type Latitude = F64 where -90.0 <= it <= 90.0, "has to be from -90 to 90"
 
 pub type Mount {
   pub readonly kind: Kind,
+  pub readonly latitude: Latitude,
   // The elevation of the fixed axis's northern end.
   tilt: Elevation,
   // Rotates the sky frame to the mount's, in which the fixed axis is z.
@@ -35,7 +36,7 @@ pub fn Mount.new(kind: Kind, latitude: Latitude) -> Mount {
   east = vec3(1.0, 0.0, 0.0)
   from_sky = Mat3.from_axis_cos_sin(east, space.direction_from_degrees(90.0 - tilt))
     else panic("east is a unit vector")
-  Mount { kind, tilt, from_sky }
+  Mount { kind, latitude, tilt, from_sky }
 }
 
 // Reports whether a keyhole lies anywhere in a pixel. This goes by position and not by rate, since

@@ -9,6 +9,7 @@ pub data SkyMap { mount: Mount, dome: Dome, speed: Speed, bar: ColorBar }
 
 pub fn SkyMap.demand(self, pixel: Pixel) -> Demand {
   claim if @mount.kind is :alt_az and pixel == dome.zenith { result is :unbounded }
+  claim if result is :finite(rate) { rate >= @speed }
 
   if @mount.has_keyhole_in(@dome, pixel) { return :unbounded }
   gain = @mount.peak_gain(@dome.direction(pixel)) else return :unbounded

@@ -1,0 +1,47 @@
+// The key to a map's colors. Sizes here are in the font's dots.
+import ./canvas { Canvas }
+import ./color { Color, band_count }
+import ./color_bar { ColorBar, band_color }
+import ./font
+
+const heading = "DEGREES PER SECOND"
+const row_height = 18
+const swatch_width = 20
+const label_left = swatch_width + 6
+
+data Row { swatch: Color, label: Text }
+
+// The fastest row comes first.
+pub type Legend { rows: List<Row> }
+
+pub fn Legend.new(bar: ColorBar) -> Legend {
+  var rows: List<Row> = [
+    Row { swatch: color.unreachable, label: "UNREACHABLE" },
+    Row { swatch: color.limit, label: "{bar.limit} LIMIT AND UP" },
+  ]
+  for band in reverse 0..band_count {
+    span = bar.span(band) else continue
+    rows.push(Row { swatch: band_color(band), label: "{span.slowest} TO {span.fastest}" })
+  }
+
+  Legend { rows }
+}
+
+pub fn Legend.width(self) -> Int {
+  var widest = font.width(heading)
+  for row in @rows { widest = max(widest, label_left + font.width(row.label)) }
+  widest
+}
+
+pub fn Legend.height(self) -> Int { (1 + @rows.size) * row_height }
+
+// `left` and `top` are in pixels, and `dot` is the pixels in a dot.
+pub fn Legend.draw(self, edit image: Canvas, left: Int, top: Int, dot: Int) {
+  font.write(edit image, heading, left, top, dot, color.ink)
+  for index, row in @rows {
+    row_top = top + (1 + index) * row_height * dot
+    image.fill(left, row_top, swatch_width * dot, (row_height - 1) * dot, row.swatch)
+    label_top = row_top + (row_height - font.height) / 2 * dot
+    font.write(edit image, row.label, left + label_left * dot, label_top, dot, color.ink)
+  }
+}
