@@ -33,3 +33,4 @@ pub const limit = Color.of(srgb(0xd7263d))
 pub const unreachable = Color.of(shading.white)
 pub const background = Color.of(srgb(0x0d1017))
 pub const ink = Color.of(srgb(0xd5dae3))
+pub const faint_ink = Color.of(srgb(0x7d8696))

@@ -1,8 +1,9 @@
-// Lays out a whole image: a title, the dome, and the legend on its right.
+// Lays out a whole image: a title, the dome with its scales, and the legend on its right.
 import ./canvas { Canvas }
 import ./color
 import ./font
 import ./legend { Legend }
+import ./scales { Scales }
 import ./sky_map { SkyMap }
 
 // Lettering grows with the dome. At this radius, one of the font's dots is one pixel.
@@ -11,7 +12,6 @@ pub const min_radius = 150
 // These are in dots.
 const margin = 12
 const header_height = 48
-const dome_margin = 12
 
 pub data Picture { image: Canvas, zenith_x: Int, zenith_y: Int }
 
@@ -23,8 +23,8 @@ pub fn draw(map: SkyMap) -> Picture {
   key = Legend(map.bar)
   caption = caption_for(map)
 
-  reach = radius + dome_margin * dot
-  zenith_x = margin * dot + reach
+  reach = radius + scales.ring_width * dot
+  zenith_x = (margin + scales.ruler_width) * dot + reach
   zenith_y = header_height * dot + reach
   legend_left = zenith_x + reach + margin * dot
   right = max(legend_left + key.width() * dot, (margin + font.width(caption)) * dot)
@@ -32,6 +32,7 @@ pub fn draw(map: SkyMap) -> Picture {
 
   font.write(edit image, map.mount.kind.title, margin * dot, margin * dot, 2 * dot, color.ink)
   font.write(edit image, caption, margin * dot, (margin + 20) * dot, dot, color.ink)
+  Scales { dome: map.dome, zenith_x, zenith_y, dot }.draw(edit image)
   key.draw(edit image, legend_left, zenith_y - key.height() * dot / 2, dot)
 
   // The sky goes on last, so that nothing can hide a rate.
