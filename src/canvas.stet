@@ -8,9 +8,15 @@ pub fn Canvas.new(width: Size, height: Size, background: Color) -> Canvas {
   Canvas { width, rows: List.filled(height, List.filled(width, background)) }
 }
 
+pub spec fn Canvas.has_size_of(self, other: Canvas) -> Bool {
+  @width == other.width and @rows.size == other.rows.size
+}
+
 pub fn Canvas.set(edit self, x: Int, y: Int, color: Color) { @rows[y][x] = color }
 
 pub fn Canvas.fill(edit self, left: Int, top: Int, width: Int, height: Int, color: Color) {
+  claim @has_size_of(old self)
+
   for y in top..top + height {
     for x in left..left + width { @set(x, y, color) }
   }

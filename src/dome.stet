@@ -20,6 +20,9 @@ pub data Dome { radius: Radius }
 
 pub fn Dome.is_sky(self, pixel: Pixel) -> Bool {
   claim result == (pixel.right * pixel.right + pixel.up * pixel.up <= @radius * @radius)
+  claim if result {
+    -@radius <= pixel.right <= @radius and -@radius <= pixel.up <= @radius
+  }
 
   right = Int(pixel.right)
   up = Int(pixel.up)

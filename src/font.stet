@@ -58,6 +58,8 @@ pub fn width(text: Str) -> Int { max(text.char_count() * advance - 1, 0) }
 
 // Draws each dot as a square that's `dot` pixels wide.
 pub fn write(edit image: Canvas, text: Str, left: Int, top: Int, dot: Int, ink: Color) {
+  claim image.has_size_of(old image)
+
   for index, character in text.char_list() {
     rows = glyph(character) else panic("a label uses only the font's characters")
     for y, row in rows.words().list() {

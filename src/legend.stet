@@ -27,7 +27,7 @@ pub fn Legend.new(bar: ColorBar) -> Legend {
   Legend { rows }
 }
 
-pub fn Legend.width(self) -> Int {
+pub fn Legend.width(self) -> Size {
   var widest = font.width(heading)
   for row in @rows { widest = max(widest, label_left + font.width(row.label)) }
   widest
@@ -37,6 +37,8 @@ pub fn Legend.height(self) -> Int { (1 + @rows.size) * row_height }
 
 // `left` and `top` are in pixels, and `dot` is the pixels in a dot.
 pub fn Legend.draw(self, edit image: Canvas, left: Int, top: Int, dot: Int) {
+  claim image.has_size_of(old image)
+
   font.write(edit image, heading, left, top, dot, color.ink)
   for index, row in @rows {
     row_top = top + (1 + index) * row_height * dot

@@ -43,7 +43,7 @@ test "the swatches are drawn in their rows' order, within the legend's size" (
   limit: Speed,
 ) {
   legend = Legend(ColorBar(speed, limit))
-  var image = Canvas(Size(legend.width()), Size(legend.height()), color.background)
+  var image = Canvas(legend.width(), Size(legend.height()), color.background)
   legend.draw(edit image, 0, 0, 1)
 
   var swatches = image.rows[row_height..].map(row => row[0]).filter(c => c != color.background)

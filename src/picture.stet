@@ -1,6 +1,7 @@
 // Lays out a whole image: a title, the dome with its scales, and the legend on its right.
 import ./canvas { Canvas }
-import ./color
+import ./color { Color }
+import ./dome { Dome, Offset, Pixel }
 import ./font
 import ./legend { Legend }
 import ./scales { Scales }
@@ -15,8 +16,45 @@ const header_height = 48
 
 pub data Picture { image: Canvas, zenith_x: Int, zenith_y: Int }
 
+spec fn Picture.holds_whole(self, sky: Dome) -> Bool {
+  sky.radius <= @zenith_x < @image.width - sky.radius
+    and sky.radius <= @zenith_y < @image.rows.size - sky.radius
+}
+
+spec fn Picture.color_at(self, pixel: Pixel) -> Color {
+  @image.rows[@zenith_y - pixel.up][@zenith_x + pixel.right]
+}
+
 pub fn draw(map: SkyMap) -> Picture {
   require map.dome.radius >= min_radius
+  claim result.holds_whole(map.dome)
+  claim every pixel: Pixel {
+    if map.dome.is_sky(pixel) { result.color_at(pixel) == map.bar.color(map.demand(pixel)) }
+  }
+
+  claim if map.mount.kind is :alt_az { result.color_at(dome.zenith) == color.unreachable }
+
+  // The sky goes on last, so that nothing can hide a rate.
+  var picture = draw_frame(map)
+  spec frame = picture
+  map.paint(edit picture.image, picture.zenith_x, picture.zenith_y)
+  prove every pixel: Pixel {
+    if map.dome.is_sky(pixel) { picture.color_at(pixel) == map.bar.color(map.demand(pixel)) }
+  } by {
+    if map.dome.is_sky(pixel) {
+      prove pixel.right.abs() <= map.dome.radius and pixel.up.abs() <= map.dome.radius
+      prove picture.color_at(pixel) == map.color_over(frame.color_at(pixel), pixel.right, pixel.up)
+      prove Pixel { right: Offset(Int(pixel.right)), up: Offset(Int(pixel.up)) } == pixel
+    }
+  }
+
+  picture
+}
+
+// Draws everything but the sky.
+fn draw_frame(map: SkyMap) -> Picture {
+  require map.dome.radius >= min_radius
+  claim result.holds_whole(map.dome)
 
   radius = map.dome.radius
   dot = radius / min_radius
@@ -29,14 +67,14 @@ pub fn draw(map: SkyMap) -> Picture {
   legend_left = zenith_x + reach + margin * dot
   right = max(legend_left + key.width() * dot, (margin + font.width(caption)) * dot)
   var image = Canvas(Size(right + margin * dot), Size(zenith_y + reach + 1), color.background)
+  prove right >= legend_left
+  prove image.width > zenith_x + radius
 
   font.write(edit image, map.mount.kind.title, margin * dot, margin * dot, 2 * dot, color.ink)
   font.write(edit image, caption, margin * dot, (margin + 20) * dot, dot, color.ink)
   Scales { dome: map.dome, zenith_x, zenith_y, dot }.draw(edit image)
   key.draw(edit image, legend_left, zenith_y - key.height() * dot / 2, dot)
 
-  // The sky goes on last, so that nothing can hide a rate.
-  map.paint(edit image, zenith_x, zenith_y)
   Picture { image, zenith_x, zenith_y }
 }
 

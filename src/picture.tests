@@ -1,5 +1,5 @@
 import ./color_bar { ColorBar, Speed }
-import ./dome { Dome, Radius }
+import ./dome { Radius }
 import ./mount { Kind, Latitude, Mount }
 
 fn map_of(

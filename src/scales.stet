@@ -27,6 +27,8 @@ table azimuth_label(azimuth: Int) -> Text {
 }
 
 fn Scales.draw_ring(self, edit image: Canvas) {
+  claim image.has_size_of(old image)
+
   for azimuth in 0..360 by 10 {
     is_labeled = azimuth % 30 == 0
     tick_end = if is_labeled { 8 } else { 5 }
@@ -53,6 +55,8 @@ fn Scales.beyond_horizon(self, azimuth: Int, beyond: Int) -> (Int, Int) {
 
 // The ruler runs beside the meridian, on which all the keyholes lie.
 fn Scales.draw_ruler(self, edit image: Canvas) {
+  claim image.has_size_of(old image)
+
   x = @zenith_x - @dome.radius - ring_width * @dot
   top = @zenith_y - @dome.radius
   image.fill(x, top - @dot / 2, @dot, 2 * @dome.radius + @dot, color.faint_ink)

@@ -19,11 +19,9 @@ pub fn SkyMap.demand(self, pixel: Pixel) -> Demand {
   :finite(Rate.units((F64(@speed.units) * gain).round().to_int_clamped(low: @speed.units)))
 }
 
-pub fn SkyMap.color(self, pixel: Pixel) -> Color { @bar.color(@demand(pixel)) }
-
 // Paints the sky around a zenith at (zenith_x, zenith_y), and leaves every other pixel as it was.
 pub fn SkyMap.paint(self, edit image: Canvas, zenith_x: Int, zenith_y: Int) {
-  claim image.width == old image.width and image.rows.size == old image.rows.size
+  claim image.has_size_of(old image)
   claim every y in 0..image.rows.size {
     every x in 0..image.width {
       image.rows[y][x] == @color_over((old image).rows[y][x], x - zenith_x, zenith_y - y)
@@ -32,7 +30,7 @@ pub fn SkyMap.paint(self, edit image: Canvas, zenith_x: Int, zenith_y: Int) {
 
   spec before = image
   for y in 0..image.rows.size {
-    invariant image.width == before.width and image.rows.size == before.rows.size
+    invariant image.has_size_of(before)
     invariant every row in y..image.rows.size { image.rows[row] == before.rows[row] }
     invariant every row in 0..y {
       every x in 0..image.width {
@@ -46,7 +44,7 @@ pub fn SkyMap.paint(self, edit image: Canvas, zenith_x: Int, zenith_y: Int) {
 
 fn SkyMap.paint_row(self, edit image: Canvas, y: Int, zenith_x: Int, up: Offset) {
   require 0 <= y < image.rows.size
-  claim image.width == old image.width and image.rows.size == old image.rows.size
+  claim image.has_size_of(old image)
   claim every row in 0..image.rows.size { row == y or image.rows[row] == (old image).rows[row] }
   claim every x in 0..image.width {
     image.rows[y][x] == @color_over((old image).rows[y][x], x - zenith_x, up)
@@ -54,7 +52,7 @@ fn SkyMap.paint_row(self, edit image: Canvas, y: Int, zenith_x: Int, up: Offset)
 
   spec before = image
   for x in 0..image.width {
-    invariant image.width == before.width and image.rows.size == before.rows.size
+    invariant image.has_size_of(before)
     invariant every row in 0..image.rows.size { row == y or image.rows[row] == before.rows[row] }
     invariant every left in x..image.width { image.rows[y][left] == before.rows[y][left] }
     invariant every done in 0..x {
@@ -62,12 +60,12 @@ fn SkyMap.paint_row(self, edit image: Canvas, y: Int, zenith_x: Int, up: Offset)
     }
 
     pixel = Pixel { right: Offset(x - zenith_x), up }
-    if @dome.is_sky(pixel) { image.set(x, y, @color(pixel)) }
+    if @dome.is_sky(pixel) { image.set(x, y, @bar.color(@demand(pixel))) }
   }
 }
 
 // What a pixel has to show: its rate's color if it's within the circle, or else what's behind it.
 pub spec fn SkyMap.color_over(self, behind: Color, right: Int, up: Int) -> Color {
   if right * right + up * up > @dome.radius * @dome.radius { return behind }
-  @color(Pixel { right: Offset(right), up: Offset(up) })
+  @bar.color(@demand(Pixel { right: Offset(right), up: Offset(up) }))
 }
