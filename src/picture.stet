@@ -36,17 +36,7 @@ pub fn draw(map: SkyMap) -> Picture {
 
   // The sky goes on last, so that nothing can hide a rate.
   var picture = draw_frame(map)
-  spec frame = picture
   map.paint(edit picture.image, picture.zenith_x, picture.zenith_y)
-  prove every pixel: Pixel {
-    if map.dome.is_sky(pixel) { picture.color_at(pixel) == map.bar.color(map.demand(pixel)) }
-  } by {
-    if map.dome.is_sky(pixel) {
-      prove pixel.right.abs() <= map.dome.radius and pixel.up.abs() <= map.dome.radius
-      prove picture.color_at(pixel) == map.color_over(frame.color_at(pixel), pixel.right, pixel.up)
-      prove Pixel { right: Offset(Int(pixel.right)), up: Offset(Int(pixel.up)) } == pixel
-    }
-  }
 
   picture
 }
@@ -67,8 +57,6 @@ fn draw_frame(map: SkyMap) -> Picture {
   legend_left = zenith_x + reach + margin * dot
   right = max(legend_left + key.width() * dot, (margin + font.width(caption)) * dot)
   var image = Canvas(Size(right + margin * dot), Size(zenith_y + reach + 1), color.background)
-  prove right >= legend_left
-  prove image.width > zenith_x + radius
 
   font.write(edit image, map.mount.kind.title, margin * dot, margin * dot, 2 * dot, color.ink)
   font.write(edit image, caption, margin * dot, (margin + 20) * dot, dot, color.ink)

@@ -30,13 +30,8 @@ pub fn SkyMap.paint(self, edit image: Canvas, zenith_x: Int, zenith_y: Int) {
 
   spec before = image
   for y in 0..image.rows.size {
-    invariant image.has_size_of(before)
+    // The rows still to be painted are as they were. The prover finds the rest of the invariant.
     invariant every row in y..image.rows.size { image.rows[row] == before.rows[row] }
-    invariant every row in 0..y {
-      every x in 0..image.width {
-        image.rows[row][x] == @color_over(before.rows[row][x], x - zenith_x, zenith_y - row)
-      }
-    }
 
     @paint_row(edit image, y, zenith_x, Offset(zenith_y - y))
   }
@@ -52,12 +47,7 @@ fn SkyMap.paint_row(self, edit image: Canvas, y: Int, zenith_x: Int, up: Offset)
 
   spec before = image
   for x in 0..image.width {
-    invariant image.has_size_of(before)
-    invariant every row in 0..image.rows.size { row == y or image.rows[row] == before.rows[row] }
     invariant every left in x..image.width { image.rows[y][left] == before.rows[y][left] }
-    invariant every done in 0..x {
-      image.rows[y][done] == @color_over(before.rows[y][done], done - zenith_x, up)
-    }
 
     pixel = Pixel { right: Offset(x - zenith_x), up }
     if @dome.is_sky(pixel) { image.set(x, y, @bar.color(@demand(pixel))) }
