@@ -25,3 +25,7 @@
 - One motor limit applies to both axes of all three mounts.
 - The pass's speed is measured against the ground, so the Earth's turning isn't added to it.
 - Mounts are ideal: they have no end stops, cable wrap, pier to hit or limit on acceleration.
+- There are twelve bands below the limit. The legend leaves out any that no thousandth falls in, and
+  a pass that's at or above the limit has none, so its whole sky is red but for the keyholes.
+- Each file is replaced whole, but a run that fails partway can leave new maps beside old ones.
+  Every picture shows the speed, limit and latitude that it was drawn for.

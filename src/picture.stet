@@ -1,7 +1,7 @@
 // Lays out a whole image: a title, the dome with its scales, and the legend on its right.
 import ./canvas { Canvas }
 import ./color { Color }
-import ./dome { Dome, Offset, Pixel }
+import ./dome { Dome, Pixel }
 import ./font
 import ./legend { Legend }
 import ./scales { Scales }
