@@ -26,3 +26,34 @@ test "every character is five by seven, and unlike the rest" {
   expect glyphs.all(rows => rows.words().map(row => row.size) == [5; height])
   expect Set.of(characters.map(character => written("{character}", 1))).size == characters.size
 }
+
+// Other tests read labels back with this font, so they couldn't tell if two shapes were swapped.
+test "every character looks like itself" {
+  expect written("0123456789-./°", 1) == [
+    " ###    #    ###  ####     #  #####   ##  #####  ###   ###                  #  ##  ",
+    "#   #  ##   #   #     #   ##  #      #        # #   # #   #                 # #  # ",
+    "#  ##   #       #     #  # #  ####  #        #  #   # #   #                #  #  # ",
+    "# # #   #      #   ###  #  #      # ####    #    ###   ####  ###          #    ##  ",
+    "##  #   #     #       # #####     # #   #  #    #   #     #              #         ",
+    "#   #   #    #        #    #  #   # #   #  #    #   #    #         ##   #          ",
+    " ###   ###  ##### ####     #   ###   ###   #     ###   ##          ##   #          ",
+  ]
+  expect written("ABCDEFGHIJKLM", 1) == [
+    " ###  ####   ###  ####  ##### #####  ###  #   #  ###    ### #   # #     #   #",
+    "#   # #   # #   # #   # #     #     #   # #   #   #      #  #  #  #     ## ##",
+    "#   # #   # #     #   # #     #     #     #   #   #      #  # #   #     # # #",
+    "##### ####  #     #   # ####  ####  # ### #####   #      #  ##    #     # # #",
+    "#   # #   # #     #   # #     #     #   # #   #   #      #  # #   #     #   #",
+    "#   # #   # #   # #   # #     #     #   # #   #   #   #  #  #  #  #     #   #",
+    "#   # ####   ###  ####  ##### #      #### #   #  ###   ##   #   # ##### #   #",
+  ]
+  expect written("NOPQRSTUVWXYZ", 1) == [
+    "#   #  ###  ####   ###  ####   #### ##### #   # #   # #   # #   # #   # #####",
+    "#   # #   # #   # #   # #   # #       #   #   # #   # #   # #   # #   #     #",
+    "##  # #   # #   # #   # #   # #       #   #   # #   # #   #  # #   # #     # ",
+    "# # # #   # ####  #   # ####   ###    #   #   # #   # # # #   #     #     #  ",
+    "#  ## #   # #     # # # # #       #   #   #   # #   # # # #  # #    #    #   ",
+    "#   # #   # #     #  #  #  #      #   #   #   #  # #  ## ## #   #   #   #    ",
+    "#   #  ###  #      ## # #   # ####    #    ###    #   #   # #   #   #   #####",
+  ]
+}
