@@ -1,4 +1,5 @@
-import ./color_bar { Rate, Speed }
+import ./color_bar { Demand, Speed }
+import ./reader { Entry, read_labels, read_legend }
 
 fn labels(speed: Speed, limit: Speed) -> List<Text> {
   Legend(ColorBar(speed, limit)).rows.map(row => row.label)
@@ -15,26 +16,33 @@ test "a band that no rate can fall in is left out" {
   expect labels(each(3, 7), 3) == ["UNREACHABLE", "3.000 LIMIT AND UP"]
 }
 
-// Reads a row as a person would.
-fn Row.covers(self, rate: Rate) -> Bool {
-  match @label.words().list() {
-    [slowest, "TO", fastest] => number(slowest) <= rate <= number(fastest)
-    [slowest, "LIMIT", "AND", "UP"] => number(slowest) <= rate
-    else => false
-  }
+// Draws a legend, and reads it back from the pixels.
+fn as_printed(bar: ColorBar, dot: Int) -> List<Entry> {
+  legend = Legend(bar)
+  var image = Canvas(Size(legend.width() * dot), Size(legend.height() * dot), color.background)
+  legend.draw(edit image, 0, 0, dot)
+  read_legend(image, read_labels(image, dot))
 }
 
-fn number(text: Str) -> Rate { Rate.read(text) else panic("a label's rates are numbers") }
+type Dot = Int where 1 <= it <= 3
 
-test "each rate is printed beside its own color, and no other" (speed: Speed, limit: Speed) {
+test "each rate is printed beside its own color, and no other" (
+  speed: Speed,
+  limit: Speed,
+  dot: Dot,
+) {
   bar = ColorBar(speed, limit)
-  rows = Legend(bar).rows
+  entries = as_printed(bar, dot)
+  var demands: List<Demand> = [:unbounded]
   for edge in bar.starts.map(start => start) + [limit] {
     for rate in [edge - 0.001, edge] {
-      if rate < speed { continue }
-      expect rows.filter(row => row.covers(rate)).map(row => row.swatch)
-        == [bar.color(:finite(rate))]
+      if rate >= speed { demands.push(:finite(rate)) }
     }
+  }
+
+  for demand in demands {
+    expect entries.filter(entry => entry.covers(demand)).map(entry => entry.swatch)
+      == [bar.color(demand)]
   }
 }
 
