@@ -1,4 +1,5 @@
-import ./dome { Offset, Pixel }
+import ./dome { Offset, Pixel, Radius }
+import ./reader { read_labels }
 
 const scales = Scales { dome: Dome { radius: 180 }, zenith_x: 250, zenith_y: 220, dot: 1 }
 
@@ -33,5 +34,81 @@ test "nothing is drawn where the sky would cover it" {
     for x, pixel in row {
       if scales.dome.is_sky(pixel_at(x, y)) { expect pixel == color.background }
     }
+  }
+}
+
+// Draws the scales of any dome, with the lettering that a picture would give it.
+fn drawn_for(radius: Radius) -> (Scales, Canvas) {
+  dot = radius / 150
+  reach = radius + ring_width * dot
+  sized = Scales {
+    dome: Dome { radius },
+    zenith_x: ruler_width * dot + reach,
+    zenith_y: reach,
+    dot,
+  }
+
+  var image = Canvas(Size(sized.zenith_x + reach), Size(2 * reach), color.background)
+  sized.draw(edit image)
+  (sized, image)
+}
+
+// Returns the azimuth of the sky that lies toward a pixel, going by the dome and not the ring.
+fn Scales.azimuth_toward(self, x: Int, y: Int) -> Int {
+  halfway = Pixel { right: Offset((x - @zenith_x) / 2), up: Offset((@zenith_y - y) / 2) }
+  direction = @dome.direction(halfway)
+  whole_degrees(direction.x.atan2(direction.y)).floor_mod(360)
+}
+
+fn whole_degrees(radians: F64) -> Int {
+  radians.to_degrees().round().to_int() else panic("an angle is small")
+}
+
+test "each label on the ring names the azimuth of the sky beside it" {
+  (sized, image) = drawn_for(each(150, 299, 300, 451))
+  ruler_x = sized.zenith_x - sized.dome.radius - ring_width * sized.dot
+  ring = read_labels(image, sized.dot)
+    .filter(label => label.left > ruler_x)
+    .map(label => (sized.azimuth_toward(label.middle_x(), label.middle_y()), label.text))
+
+  expect ring.sorted() == [
+    (0, "N"),
+    (30, "30°"),
+    (60, "60°"),
+    (90, "E"),
+    (120, "120°"),
+    (150, "150°"),
+    (180, "S"),
+    (210, "210°"),
+    (240, "240°"),
+    (270, "W"),
+    (300, "300°"),
+    (330, "330°"),
+  ]
+}
+
+test "the ring has a tick every 10 degrees" {
+  (sized, image) = drawn_for(each(150, 451))
+  ruler_x = sized.zenith_x - sized.dome.radius - ring_width * sized.dot
+  var azimuths = Set<Int>()
+  for y, row in image.rows {
+    for x in ruler_x + sized.dot..row.size {
+      if row[x] == color.faint_ink { azimuths.add(sized.azimuth_toward(x, y)) }
+    }
+  }
+
+  expect azimuths.keys().sorted() == List.filled_by(36, index => 10 * index)
+}
+
+test "each label on the ruler names the elevation of the sky that's level with it" {
+  (sized, image) = drawn_for(each(150, 299, 300, 451))
+  ruler_x = sized.zenith_x - sized.dome.radius - ring_width * sized.dot
+  ruler = read_labels(image, sized.dot).filter(label => label.left < ruler_x)
+  expect ruler.size == 14 and ruler[0].text == "ELEVATION"
+
+  for label in ruler[1..] {
+    on_meridian = Pixel { right: 0, up: Offset(sized.zenith_y - label.middle_y()) }
+    expect label.text == "{whole_degrees(sized.dome.direction(on_meridian).z.asin())}°"
+    expect image.rows[label.middle_y()][ruler_x - 1] == color.faint_ink
   }
 }
