@@ -41,6 +41,8 @@ pub fn Dome.direction(self, pixel: Pixel) -> Vec3<F64> {
 // Returns how far an elevation is from the zenith, to the nearest pixel. One that's below the
 // horizon is outside the circle.
 pub fn Dome.pixels_from_zenith(self, elevation: Elevation) -> Offset {
+  claim (F64(result) - F64(@radius) * (90.0 - elevation) / 90.0).abs() <= 0.5001
+
   distance = (F64(@radius) * (90.0 - elevation) / 90.0).round()
   Offset(distance.to_int(0, 2 * @radius) else panic("the nadir is two radii from the zenith"))
 }

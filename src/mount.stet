@@ -25,8 +25,12 @@ pub type Mount {
   // Rotates the sky frame to the mount's, in which the fixed axis is z.
   from_sky: Mat3<F64>,
 }
+  claim if @kind is :equatorial { identical(@tilt, @latitude) }
+  claim if @kind is :x_y { @tilt == 0.0 }
 
 pub fn Mount.new(kind: Kind, latitude: Latitude) -> Mount {
+  claim result.kind == kind and identical(result.latitude, latitude)
+
   tilt: Elevation = match kind {
     :alt_az => 90.0
     :equatorial => latitude
@@ -43,6 +47,15 @@ pub fn Mount.new(kind: Kind, latitude: Latitude) -> Mount {
 // the celestial pole is seldom at a pixel's center.
 pub fn Mount.has_keyhole_in(self, sky: Dome, pixel: Pixel) -> Bool {
   claim if @kind is :alt_az { result == (pixel.right == 0 and pixel.up == 0) }
+  claim if @kind is :x_y {
+    result == (pixel.right == 0 and (pixel.up == sky.radius or pixel.up == -sky.radius))
+  }
+
+  claim if @kind is :equatorial {
+    north = sky.pixels_from_zenith(@latitude)
+    south = -sky.pixels_from_zenith(-@latitude)
+    result == (pixel.right == 0 and (pixel.up == north or pixel.up == south))
+  }
 
   if pixel.right != 0 { return false }
   match @kind {

@@ -8,11 +8,17 @@ import ./mount { Mount }
 pub data SkyMap { mount: Mount, dome: Dome, speed: Speed, bar: ColorBar }
 
 pub fn SkyMap.demand(self, pixel: Pixel) -> Demand {
-  claim if @mount.kind is :alt_az and pixel == dome.zenith { result is :unbounded }
+  require @dome.is_sky(pixel)
+  claim (result is :unbounded) == @mount.has_keyhole_in(@dome, pixel)
+  claim if @mount.kind is :alt_az { (result is :unbounded) == (pixel == dome.zenith) }
   claim if result is :finite(rate) { rate >= @speed }
 
+  // Nobody is told that a mount keeps up with a pass that's as fast as its motors.
+  claim if @speed >= @bar.limit and result is :finite(_) { @bar.color(result) == color.limit }
+
   if @mount.has_keyhole_in(@dome, pixel) { return :unbounded }
-  gain = @mount.peak_gain(@dome.direction(pixel)) else return :unbounded
+  gain = @mount.peak_gain(@dome.direction(pixel))
+    else panic("a rate is unbounded only in a keyhole's pixel")
 
   // The carried axis alone can need the pass's whole speed, so anything less is rounding error. A
   // rate that's too large for an Int is past every limit, and so is the largest Int.

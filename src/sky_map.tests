@@ -1,3 +1,4 @@
+import ./dome { Radius }
 import ./mount { Kind, Latitude }
 
 // At one pixel to the degree.
@@ -105,4 +106,33 @@ test "painting covers the sky and nothing else" {
     "...ooooo..",
     ".....o....",
   ]
+}
+
+// `demand` panics if a rate is unbounded outside a keyhole's pixel. All the keyholes are on the
+// meridian, so this walks down it and the columns beside it.
+fn expect_keyholes_alone_are_unbounded(kind: Kind, latitude: Latitude, radius: Radius) {
+  map = SkyMap { ..map_of(kind, latitude, 1, 5), dome: Dome { radius } }
+  var keyholes = 0
+  for up in -radius..=radius {
+    for right in -1..=1 {
+      pixel = Pixel { right: Offset(right), up: Offset(up) }
+      if map.dome.is_sky(pixel) and map.demand(pixel) is :unbounded { keyholes += 1 }
+    }
+  }
+
+  both_on_horizon = kind is :x_y or (kind is :equatorial and latitude.abs() * F64(radius) < 45.0)
+  expect keyholes == if both_on_horizon { 2 } else { 1 }
+}
+
+test "a keyhole at or beside a pixel's very center is the only unbounded rate" {
+  latitude: Latitude = each(-90.0, -45.0, -1e-300, 0.0, 5e-324, 30.0, 45.0, 89.99999999999999, 90.0)
+  expect_keyholes_alone_are_unbounded(each(Kind.all), latitude, each(150, 180, 300, 1999, 2000))
+}
+
+test "a dome of any size has its keyholes at any latitude" (
+  kind: Kind,
+  latitude: Latitude,
+  radius: Radius,
+) {
+  expect_keyholes_alone_are_unbounded(kind, latitude, radius)
 }
