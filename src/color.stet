@@ -34,3 +34,6 @@ pub const unreachable = Color.of(shading.white)
 pub const background = Color.of(srgb(0x0d1017))
 pub const ink = Color.of(srgb(0xd5dae3))
 pub const faint_ink = Color.of(srgb(0x7d8696))
+
+// The colors of the page and of what's written on it, which stand for no rate.
+pub spec fn Color.is_plain(self) -> Bool { self == background or self == ink or self == faint_ink }

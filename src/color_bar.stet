@@ -84,6 +84,7 @@ pub fn ColorBar.color(self, demand: Demand) -> Color {
   claim (result == color.unreachable) == (demand is :unbounded)
   claim (result == color.limit) == (demand is :finite(rate) and rate >= @limit)
   claim if demand is :finite(rate) { result == band_color(@band(rate)) }
+  claim not result.is_plain()
 
   match demand {
     :finite(rate) => band_color(@band(rate))

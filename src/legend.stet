@@ -35,12 +35,33 @@ pub fn Legend.width(self) -> Size {
 
 pub fn Legend.height(self) -> Int { (1 + @rows.size) * row_height }
 
-// `left` and `top` are in pixels, and `dot` is the pixels in a dot.
-pub fn Legend.draw(self, edit image: Canvas, left: Int, top: Int, dot: Int) {
-  claim image.has_size_of(old image)
+// Where a legend is drawn. `left` and `top` are in pixels, and `dot` is the pixels in a dot.
+pub data Place { left: Int, top: Int, dot: Int } where dot > 0
 
+spec fn Place.is_in_swatch(self, index: Int, x: Int, y: Int) -> Bool {
+  top = @top + (1 + index) * row_height * @dot
+  @left <= x < @left + swatch_width * @dot and top <= y < top + (row_height - 1) * @dot
+}
+
+pub spec fn Legend.has_swatch_at(self, place: Place, x: Int, y: Int) -> Bool {
+  any index in 0..@rows.size { place.is_in_swatch(index, x, y) }
+}
+
+pub spec fn Legend.has_the_only_colors_in(self, image: Canvas, place: Place) -> Bool {
+  image.every_pixel((x, y, shade) => shade.is_plain() or @has_swatch_at(place, x, y))
+}
+
+pub fn Legend.draw(self, edit image: Canvas, place: Place) {
+  claim image.has_size_of(old image)
+  claim if (old image).is_plain() { @has_the_only_colors_in(image, place) }
+
+  Place { left, top, dot } = place
+  spec before = image
   font.write(edit image, heading, left, top, dot, color.ink)
   for index, row in @rows {
+    invariant image.has_size_of(before)
+    invariant if before.is_plain() { @has_the_only_colors_in(image, place) }
+
     row_top = top + (1 + index) * row_height * dot
     image.fill(left, row_top, swatch_width * dot, (row_height - 1) * dot, row.swatch)
     label_top = row_top + (row_height - font.height) / 2 * dot

@@ -20,7 +20,7 @@ test "a band that no rate can fall in is left out" {
 fn as_printed(bar: ColorBar, dot: Int) -> List<Entry> {
   legend = Legend(bar)
   var image = Canvas(Size(legend.width() * dot), Size(legend.height() * dot), color.background)
-  legend.draw(edit image, 0, 0, dot)
+  legend.draw(edit image, Place { left: 0, top: 0, dot })
   read_legend(image, read_labels(image, dot))
 }
 
@@ -52,7 +52,7 @@ test "the swatches are drawn in their rows' order, within the legend's size" (
 ) {
   legend = Legend(ColorBar(speed, limit))
   var image = Canvas(legend.width(), Size(legend.height()), color.background)
-  legend.draw(edit image, 0, 0, 1)
+  legend.draw(edit image, Place { left: 0, top: 0, dot: 1 })
 
   var swatches = image.rows[row_height..].map(row => row[0]).filter(c => c != color.background)
   swatches.dedup()

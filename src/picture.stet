@@ -3,7 +3,7 @@ import ./canvas { Canvas }
 import ./color { Color }
 import ./dome { Dome, Pixel }
 import ./font
-import ./legend { Legend }
+import ./legend { Legend, Place }
 import ./scales { Scales }
 import ./sky_map { SkyMap }
 
@@ -14,7 +14,7 @@ pub const min_radius = 150
 const margin = 12
 const header_height = 48
 
-pub data Picture { image: Canvas, zenith_x: Int, zenith_y: Int }
+pub data Picture { image: Canvas, zenith_x: Int, zenith_y: Int, key: Legend, key_place: Place }
 
 spec fn Picture.holds_whole(self, sky: Dome) -> Bool {
   sky.radius <= @zenith_x < @image.width - sky.radius
@@ -25,6 +25,12 @@ spec fn Picture.color_at(self, pixel: Pixel) -> Color {
   @image.rows[@zenith_y - pixel.up][@zenith_x + pixel.right]
 }
 
+spec fn Picture.is_in_circle(self, sky: Dome, x: Int, y: Int) -> Bool {
+  (x - @zenith_x) * (x - @zenith_x) + (@zenith_y - y) * (@zenith_y - y) <= sky.radius * sky.radius
+}
+
+spec fn Picture.has_key_beside(self, sky: Dome) -> Bool { @key_place.left > @zenith_x + sky.radius }
+
 pub fn draw(map: SkyMap) -> Picture {
   require map.dome.radius >= min_radius
   claim result.holds_whole(map.dome)
@@ -33,6 +39,13 @@ pub fn draw(map: SkyMap) -> Picture {
   }
 
   claim if map.mount.kind is :alt_az { result.color_at(dome.zenith) == color.unreachable }
+
+  // Apart from the legend's swatches, a pixel has a rate's color exactly when it's in the circle.
+  claim result.has_key_beside(map.dome)
+  claim result.image.every_pixel((x, y, shade) => {
+    result.key.has_swatch_at(result.key_place, x, y)
+      or shade.is_plain() != result.is_in_circle(map.dome, x, y)
+  })
 
   // The sky goes on last, so that nothing can hide a rate.
   var picture = draw_frame(map)
@@ -44,7 +57,8 @@ pub fn draw(map: SkyMap) -> Picture {
 // Draws everything but the sky.
 fn draw_frame(map: SkyMap) -> Picture {
   require map.dome.radius >= min_radius
-  claim result.holds_whole(map.dome)
+  claim result.holds_whole(map.dome) and result.has_key_beside(map.dome)
+  claim result.key.has_the_only_colors_in(result.image, result.key_place)
 
   radius = map.dome.radius
   dot = radius / min_radius
@@ -61,9 +75,10 @@ fn draw_frame(map: SkyMap) -> Picture {
   font.write(edit image, map.mount.kind.title, margin * dot, margin * dot, 2 * dot, color.ink)
   font.write(edit image, caption, margin * dot, (margin + 20) * dot, dot, color.ink)
   Scales { dome: map.dome, zenith_x, zenith_y, dot }.draw(edit image)
-  key.draw(edit image, legend_left, zenith_y - key.height() * dot / 2, dot)
+  key_place = Place { left: legend_left, top: zenith_y - key.height() * dot / 2, dot }
+  key.draw(edit image, key_place)
 
-  Picture { image, zenith_x, zenith_y }
+  Picture { image, zenith_x, zenith_y, key, key_place }
 }
 
 fn caption_for(map: SkyMap) -> Text {

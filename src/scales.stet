@@ -14,6 +14,9 @@ pub const ruler_width = 30
 pub data Scales { dome: Dome, zenith_x: Int, zenith_y: Int, dot: Int }
 
 pub fn Scales.draw(self, edit image: Canvas) {
+  claim image.has_size_of(old image)
+  claim if (old image).is_plain() { image.is_plain() }
+
   @draw_ring(edit image)
   @draw_ruler(edit image)
 }
@@ -28,6 +31,7 @@ table azimuth_label(azimuth: Int) -> Text {
 
 fn Scales.draw_ring(self, edit image: Canvas) {
   claim image.has_size_of(old image)
+  claim if (old image).is_plain() { image.is_plain() }
 
   for azimuth in 0..360 by 10 {
     is_labeled = azimuth % 30 == 0
@@ -56,6 +60,7 @@ fn Scales.beyond_horizon(self, azimuth: Int, beyond: Int) -> (Int, Int) {
 // The ruler runs beside the meridian, on which all the keyholes lie.
 fn Scales.draw_ruler(self, edit image: Canvas) {
   claim image.has_size_of(old image)
+  claim if (old image).is_plain() { image.is_plain() }
 
   x = @zenith_x - @dome.radius - ring_width * @dot
   top = @zenith_y - @dome.radius
@@ -72,6 +77,9 @@ fn Scales.draw_ruler(self, edit image: Canvas) {
 }
 
 fn write_centered(edit image: Canvas, text: Str, x: Int, y: Int, dot: Int) {
+  claim image.has_size_of(old image)
+  claim if (old image).is_plain() { image.is_plain() }
+
   left = x - font.width(text) * dot / 2
   font.write(edit image, text, left, y - font.height * dot / 2, dot, color.ink)
 }
