@@ -80,6 +80,15 @@ pub fn band_color(band: Band) -> Color {
   if band == limit_band { color.limit } else { color.ramp[band] }
 }
 
+pub proof fn no_two_bands_share_a_color(first: Band, second: Band) {
+  claim (band_color(first) == band_color(second)) == (first == second)
+}
+
+// The lowest band would also take a rate that's below the bar, though the legend doesn't say so.
+pub spec fn ColorBar.reaches_down_to(self, demand: Demand) -> Bool {
+  if demand is :finite(rate) { rate >= @starts[0] } else { true }
+}
+
 pub fn ColorBar.color(self, demand: Demand) -> Color {
   claim (result == color.unreachable) == (demand is :unbounded)
   claim (result == color.limit) == (demand is :finite(rate) and rate >= @limit)

@@ -1,7 +1,7 @@
 // The key to a map's colors. Sizes here are in the font's dots.
 import ./canvas { Canvas }
 import ./color { Color, band_count }
-import ./color_bar { ColorBar, band_color }
+import ./color_bar { ColorBar, Demand, Rate, Span, band_color }
 import ./font
 
 const heading = "DEGREES PER SECOND"
@@ -9,19 +9,65 @@ const row_height = 18
 const swatch_width = 20
 const label_left = swatch_width + 6
 
-data Row { swatch: Color, label: Text }
+// What a row says that its color stands for.
+type Meaning = unreachable | limit_and_up(Rate) | between(Span)
+
+fn Meaning.label(self) -> Text {
+  match self {
+    :unreachable => "UNREACHABLE"
+    :limit_and_up(limit) => "{limit} LIMIT AND UP"
+    :between(span) => "{span.slowest} TO {span.fastest}"
+  }
+}
+
+spec fn Meaning.covers(self, demand: Demand) -> Bool {
+  match self {
+    :unreachable => demand is :unbounded
+    :limit_and_up(limit) => demand is :finite(rate) and rate >= limit
+    :between(span) => demand is :finite(rate) and span.slowest <= rate <= span.fastest
+  }
+}
+
+data Row { swatch: Color, meaning: Meaning }
 
 // The fastest row comes first.
 pub type Legend { rows: List<Row> }
 
+// Reports whether someone who looks up a color finds it, and finds the truth wherever they do.
+pub spec fn Legend.explains(self, shade: Color, demand: Demand) -> Bool {
+  any row in @rows { row.swatch == shade }
+    and every row in @rows { (row.swatch == shade) == row.meaning.covers(demand) }
+}
+
 pub fn Legend.new(bar: ColorBar) -> Legend {
+  claim every demand: Demand {
+    if bar.reaches_down_to(demand) { result.explains(bar.color(demand), demand) }
+  }
+
   var rows: List<Row> = [
-    Row { swatch: color.unreachable, label: "UNREACHABLE" },
-    Row { swatch: color.limit, label: "{bar.limit} LIMIT AND UP" },
+    Row { swatch: color.unreachable, meaning: :unreachable },
+    Row { swatch: color.limit, meaning: :limit_and_up(bar.limit) },
   ]
   for band in reverse 0..band_count {
+    invariant every row in rows {
+      every demand: Demand {
+        if bar.reaches_down_to(demand) {
+          (row.swatch == bar.color(demand)) == row.meaning.covers(demand)
+        }
+      }
+    }
+
+    invariant rows.size >= 2
+      and rows[0].swatch == color.unreachable
+      and rows[1].swatch == color.limit
+    invariant every done in band..band_count {
+      if bar.span(done) is not none {
+        any row in rows { row.swatch == band_color(done) }
+      }
+    }
+
     span = bar.span(band) else continue
-    rows.push(Row { swatch: band_color(band), label: "{span.slowest} TO {span.fastest}" })
+    rows.push(Row { swatch: band_color(band), meaning: :between(span) })
   }
 
   Legend { rows }
@@ -29,7 +75,10 @@ pub fn Legend.new(bar: ColorBar) -> Legend {
 
 pub fn Legend.width(self) -> Size {
   var widest = font.width(heading)
-  for row in @rows { widest = max(widest, label_left + font.width(row.label)) }
+  for row in @rows {
+    widest = max(widest, label_left + font.width(row.meaning.label()))
+  }
+
   widest
 }
 
@@ -65,6 +114,6 @@ pub fn Legend.draw(self, edit image: Canvas, place: Place) {
     row_top = top + (1 + index) * row_height * dot
     image.fill(left, row_top, swatch_width * dot, (row_height - 1) * dot, row.swatch)
     label_top = row_top + (row_height - font.height) / 2 * dot
-    font.write(edit image, row.label, left + label_left * dot, label_top, dot, color.ink)
+    font.write(edit image, row.meaning.label(), left + label_left * dot, label_top, dot, color.ink)
   }
 }

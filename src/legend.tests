@@ -1,8 +1,8 @@
-import ./color_bar { Demand, Speed }
+import ./color_bar { Speed }
 import ./reader { Entry, read_labels, read_legend }
 
 fn labels(speed: Speed, limit: Speed) -> List<Text> {
-  Legend(ColorBar(speed, limit)).rows.map(row => row.label)
+  Legend(ColorBar(speed, limit)).rows.map(row => row.meaning.label())
 }
 
 expect labels(1, 4096).first_items(3)
