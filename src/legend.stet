@@ -100,8 +100,23 @@ pub spec fn Legend.has_the_only_colors_in(self, image: Canvas, place: Place) -> 
   image.every_pixel((x, y, shade) => shade.is_plain() or @has_swatch_at(place, x, y))
 }
 
+// Reports whether each of the first `count` rows has its color all over its swatch.
+spec fn Legend.has_swatches_in(self, image: Canvas, place: Place, count: Int) -> Bool {
+  every index, row in @rows {
+    index >= count
+      or image.every_pixel(
+        (x, y, shade) => shade == row.swatch or not place.is_in_swatch(index, x, y)
+      )
+  }
+}
+
+pub spec fn Legend.is_shown_in(self, image: Canvas, place: Place) -> Bool {
+  @has_swatches_in(image, place, @rows.size)
+}
+
 pub fn Legend.draw(self, edit image: Canvas, place: Place) {
   claim image.has_size_of(old image)
+  claim @is_shown_in(image, place)
   claim if (old image).is_plain() { @has_the_only_colors_in(image, place) }
 
   Place { left, top, dot } = place
@@ -109,6 +124,7 @@ pub fn Legend.draw(self, edit image: Canvas, place: Place) {
   font.write(edit image, heading, left, top, dot, color.ink)
   for index, row in @rows {
     invariant image.has_size_of(before)
+    invariant @has_swatches_in(image, place, index)
     invariant if before.is_plain() { @has_the_only_colors_in(image, place) }
 
     row_top = top + (1 + index) * row_height * dot

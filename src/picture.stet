@@ -1,6 +1,7 @@
 // Lays out a whole image: a title, the dome with its scales, and the legend on its right.
 import ./canvas { Canvas }
 import ./color { Color }
+import ./color_bar { Demand }
 import ./dome { Dome, Pixel }
 import ./font
 import ./legend { Legend, Place }
@@ -47,6 +48,14 @@ pub fn draw(map: SkyMap) -> Picture {
       or shade.is_plain() != result.is_in_circle(map.dome, x, y)
   })
 
+  // The legend's swatches are in the picture, and its rows tell the truth about every sky pixel.
+  claim result.key.is_shown_in(result.image, result.key_place)
+  claim every pixel: Pixel {
+    if map.dome.is_sky(pixel) and map.demand(pixel) returns demand {
+      result.key.explains(result.color_at(pixel), demand)
+    }
+  }
+
   // The sky goes on last, so that nothing can hide a rate.
   var picture = draw_frame(map)
   map.paint(edit picture.image, picture.zenith_x, picture.zenith_y)
@@ -59,6 +68,10 @@ fn draw_frame(map: SkyMap) -> Picture {
   require map.dome.radius >= min_radius
   claim result.holds_whole(map.dome) and result.has_key_beside(map.dome)
   claim result.key.has_the_only_colors_in(result.image, result.key_place)
+  claim result.key.is_shown_in(result.image, result.key_place)
+  claim every demand: Demand {
+    if map.bar.reaches_down_to(demand) { result.key.explains(map.bar.color(demand), demand) }
+  }
 
   radius = map.dome.radius
   dot = radius / min_radius

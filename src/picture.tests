@@ -1,4 +1,4 @@
-import ./color_bar { ColorBar, Demand, Speed }
+import ./color_bar { ColorBar, Speed }
 import ./dome { Offset, Radius }
 import ./mount { Kind, Latitude, Mount }
 import ./reader { read_labels, read_legend }

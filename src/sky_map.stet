@@ -6,6 +6,7 @@ import ./dome { Dome, Offset, Pixel }
 import ./mount { Mount }
 
 pub data SkyMap { mount: Mount, dome: Dome, speed: Speed, bar: ColorBar }
+  where bar.starts[0] == min(speed, bar.limit), "the bar has to be made for the pass's speed"
 
 pub fn SkyMap.demand(self, pixel: Pixel) -> Demand {
   require @dome.is_sky(pixel)
