@@ -66,11 +66,26 @@ pub spec fn Canvas.is_inked(self, before: Canvas, left: Int, ink: Color) -> Bool
 }
 
 pub fn Canvas.to_ppm(self) -> List<u8> {
-  var ppm = concat(["P6\n{@width} {@rows.size}\n255\n"])
+  claim result == @ppm_header().bytes + @rows.flat_map(row => bytes_of(row))
+
+  var ppm = concat([@ppm_header()])
   ppm.reserve(3 * @width * @rows.size)
-  for row in @rows {
-    for pixel in row { ppm.extend([pixel.red, pixel.green, pixel.blue]) }
+  for y, row in @rows {
+    invariant ppm == @ppm_header().bytes + @rows[..y].flat_map(done => bytes_of(done))
+
+    spec above = ppm
+    for x, pixel in row {
+      invariant ppm == above + bytes_of(row[..x])
+
+      ppm.extend([pixel.red, pixel.green, pixel.blue])
+    }
   }
 
   ppm
+}
+
+fn Canvas.ppm_header(self) -> Text { "P6\n{@width} {@rows.size}\n255\n" }
+
+spec fn bytes_of(row: [Color]) -> [u8] {
+  row.flat_map(pixel => [pixel.red, pixel.green, pixel.blue])
 }
