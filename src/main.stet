@@ -28,6 +28,19 @@ Options is cli.Cli {
 type Radius = Int where picture.min_radius <= it <= dome.max_radius
 
 fn save_maps(options: Options, folder: Path) {
+  // Every picture is drawn for what was asked, and no failure to save one is hidden.
+  claim before picture.draw(map) {
+    map.speed == options.speed
+      and map.bar.limit == options.limit
+      and map.dome.radius == options.radius
+      and identical(map.mount.latitude, options.latitude)
+  }
+
+  claim if succeeds { io.save never failed }
+
+  // `io.save` replaces a file whole, which other ways of writing one don't.
+  claim never uses files except [io.make_folders, io.lock, io.save]
+
   io.make_folders(folder)
 
   // The maps are compared with each other, so two runs mustn't leave some of each.

@@ -1,5 +1,7 @@
 // These tests run the real main on a simulated machine.
-import server/scenarios { CommandResult, check_concurrent, read_file_bytes, run_command }
+import server/scenarios {
+  CommandResult, check_concurrent, read_file_bytes, run_command, set_disk_fault, write_file,
+}
 
 fn with_tool(scene: fn()) {
   scenarios.run(main, autostart: false, files: [("taken", "a file")], scene)
@@ -46,6 +48,25 @@ test "a folder that can't be made is reported" with scenarios {
   with_tool(() => {
     expect run_command("taken --speed 1 --limit 5 --latitude 40")
       == CommandResult { exit_code: 1, stderr: "keyhole: \"taken\": it isn't a folder\n" }
+  })
+}
+
+test "a map that can't be saved is reported" with scenarios {
+  name = each("alt-az", "equatorial", "x-y")
+  with_tool(() => {
+    write_file("maps/{name}.ppm/in-the-way", "")
+    expect run_command("maps --speed 1 --limit 5 --latitude 40 --radius 150")
+      == CommandResult { exit_code: 1, stderr: "keyhole: \"maps/{name}.ppm\": it's a folder\n" }
+  })
+}
+
+test "a full disk is reported, and leaves the old map whole" with scenarios {
+  with_tool(() => {
+    write_file("maps/alt-az.ppm", "an old map")
+    set_disk_fault(:full)
+    expect run_command("maps --speed 1 --limit 5 --latitude 40 --radius 150")
+      == CommandResult { exit_code: 1, stderr: "keyhole: \"maps/alt-az.ppm\": the disk is full\n" }
+    expect read_file_bytes("maps/alt-az.ppm")?.utf8() == "an old map"
   })
 }
 
