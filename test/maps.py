@@ -1,10 +1,12 @@
 #!/usr/bin/env python3
 """Runs the built program, $PROGRAM, and reads its files as a viewer would."""
+import itertools
 import math
 import os
 import subprocess
 
 BACKGROUND, LIMIT, UNREACHABLE = b"\x0d\x10\x17", b"\xd7\x26\x3d", b"\xff\xff\xff"
+PLAIN = {BACKGROUND, b"\xd5\xda\xe3", b"\x7d\x86\x96"}
 
 
 def run(folder, *options):
@@ -33,9 +35,32 @@ def find_zenith(image):
     return x, y
 
 
-def check_dome(image, zenith, radius, tilt, keyholes, speed, limit, step):
+def find_swatches(image, zenith, radius):
+    """Returns the columns that the legend's swatches take up, and their colors from the top."""
+    y = zenith[1]
+    while True:
+        beside = range(zenith[0] + radius + 1, image.width)
+        columns = [x for x in beside if image.at(x, y) not in PLAIN]
+        if columns:
+            break
+        y += 1  # That row was between two swatches.
+    down = (image.at(columns[0], y) for y in range(image.height))
+    colors = [color for color, _ in itertools.groupby(down) if color not in PLAIN]
+    return range(columns[0], columns[-1] + 1), colors
+
+
+def check_surroundings(image, zenith, radius, swatch_columns, step):
+    """Checks that every `step`th row has no rate's color outside the circle and the legend."""
+    for y in range(0, image.height, step):
+        for x in range(image.width):
+            is_sky = (x - zenith[0]) ** 2 + (y - zenith[1]) ** 2 <= radius * radius
+            assert is_sky or x in swatch_columns or image.at(x, y) in PLAIN, (x, y)
+
+
+def check_dome(image, zenith, radius, tilt, keyholes, swatches, speed, limit, step):
     """Checks every `step`th row against the closed formula, for an axis raised by `tilt`."""
     tilt = math.radians(tilt)
+    starts = [round(speed * (limit / speed) ** (band / 12), 3) for band in range(13)]
     for up in range(-radius, radius + 1, step):
         for right in range(-radius - 1, radius + 2):
             color = image.at(zenith[0] + right, zenith[1] - up)
@@ -52,6 +77,7 @@ def check_dome(image, zenith, radius, tilt, keyholes, speed, limit, step):
                 rate = round(speed / math.sqrt(1 - along * along), 3)
                 assert color not in (BACKGROUND, UNREACHABLE), where
                 assert (color == LIMIT) == (rate >= limit), where
+                assert color == swatches[-sum(rate >= start for start in starts)], where
 
 
 def check_maps(folder, radius, latitude, pole_row, speed, limit, step):
@@ -62,7 +88,10 @@ def check_maps(folder, radius, latitude, pole_row, speed, limit, step):
         ("x-y", 0, [(0, radius), (0, -radius)]),
     ]:
         image = Image(f"{folder}/{name}.ppm")
-        check_dome(image, zenith, radius, tilt, keyholes, speed, limit, step)
+        swatch_columns, swatches = find_swatches(image, zenith, radius)
+        assert swatches[:2] == [UNREACHABLE, LIMIT] and len(swatches) == len(set(swatches)) == 14
+        check_surroundings(image, zenith, radius, swatch_columns, step)
+        check_dome(image, zenith, radius, tilt, keyholes, swatches, speed, limit, step)
 
 
 run("maps", "--speed", "1", "--limit", "5", "--latitude", "40")
