@@ -12,12 +12,16 @@
 - **Which way does the X-Y mount stand?** Its fixed axis is taken to lie north to south.
 
 ## Rules that must always hold
-1. A pixel is sky exactly when its center lies within the dome's circle.
+1. A pixel is sky exactly when its center lies within the dome's circle. Outside it, only the
+   legend's swatches have a rate's color.
 2. A faster rate never falls in a lower band.
 3. Every rate at or above the motor limit gets the limit color, and no slower rate does.
 4. The zenith of the altitude-azimuth map is drawn as unreachable, and never as a finite rate.
 5. No pass through a point needs more there than the map says, and some pass needs that much.
 6. The legend tells the truth: a color stands for the rates that are printed beside it.
+7. Only a pixel that holds a keyhole is drawn as unreachable.
+8. The title names the map's own mount, and the ring and the ruler give the azimuth and elevation of
+   the sky beside them.
 
 ## Other rules
 - A center that is exactly on the circle is within it. Those pixels are on the horizon.

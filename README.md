@@ -28,18 +28,39 @@ evenly from the middle to the rim. Each pixel shows the busier axis, for the wor
   the celestial pole, or the north and south points of the horizon for the X-Y mount.
 
 ## What's proved, and what's tested
+The proofs hold for calls that return. They say what's in a picture once it's drawn, and don't rule
+out a panic while it's being drawn or while a pixel's rate is worked out. That the program finishes
+is only tested.
+
 Proved, for every picture that's drawn:
-- A pixel is painted as sky exactly when its center is within the dome's circle. The whole dome is
-  in the picture, and no label covers any of it.
-- A faster rate never falls in a lower band.
-- A rate gets the limit color exactly when it's at or above the motor limit.
-- The zenith of the altitude-azimuth map has the unreachable color, which no finite rate ever gets.
-- The range that's worked out for each band holds exactly the rates that fall in it.
+- Every pixel whose center is within the dome's circle has the color of the rate that was worked out
+  for it. The whole dome is in the picture, and no label covers any of it.
+- No other pixel has a band's color, the limit color or the unreachable color, apart from the
+  legend's swatches, which are to the right of the dome.
+- A faster rate never falls in a lower band, and no two bands share a color.
+- A rate gets the limit color exactly when it's at or above the motor limit. No rate is below the
+  pass's own speed, so a pass that's at the limit is never shown as within reach.
+- A sky pixel has the unreachable color exactly when it holds a keyhole. Those are the zenith of the
+  altitude-azimuth map, the top and bottom of the X-Y map's circle, and the pixel of the equatorial
+  map's meridian that's nearest to a celestial pole.
+- The legend has a row for every color on its dome. A sky pixel has a row's color exactly when its
+  rate is in that row's range, and each row's swatch is painted in its color. This stops at the
+  numbers: printing them beside the swatch is only tested.
+- It's drawn for the speed, limit, latitude and radius that were read from the command line, and a
+  failure to save it is never passed over.
+- After its header, a PPM has the red, green and blue of every pixel of the picture, in order.
+
+Checked at run time, where a failure would be a panic:
+- No rate comes out unbounded outside a keyhole's pixel.
+- Drawing stays inside the image, and uses only characters that the font has.
+- The color bar begins at the pass's speed, or at the limit if that's lower.
 
 Only tested:
 - The rates themselves, against textbook angles measured along real passes and a closed formula.
-- Where the equatorial and X-Y keyholes are.
-- The printed legend, the scales, the PPM bytes and the command line.
-- That two runs into one folder at once leave the maps of just one of them.
-
-Drawing stays inside the image by a check at run time.
+  That includes their rounding, and which point of the sky a pixel looks at.
+- That each band is a fixed multiple of the last.
+- All the lettering, which the tests read back from the pixels: the legend against the dome's
+  colors, the ring and the ruler against the dome's directions, and the title and caption.
+- The PPM's header, reading the command line, and that each map goes in its own mount's file.
+- That a full disk leaves an old map whole, and that two runs into one folder at once leave the maps
+  of just one of them.
