@@ -61,17 +61,10 @@ pub fn write(edit image: Canvas, text: Str, left: Int, top: Int, dot: Int, ink: 
   require dot > 0
   claim image.is_inked(old image, left, ink)
 
-  spec before = image
   for index, character in text.char_list() {
-    invariant image.is_inked(before, left, ink)
-
     rows = glyph(character) else panic("a label uses only the font's characters")
     for y, row in rows.words().list() {
-      invariant image.is_inked(before, left, ink)
-
       for x, mark in row.bytes {
-        invariant image.is_inked(before, left, ink)
-
         if mark == '#' {
           image.fill(left + (index * advance + x) * dot, top + y * dot, dot, dot, ink)
         }

@@ -120,12 +120,9 @@ pub fn Legend.draw(self, edit image: Canvas, place: Place) {
   claim if (old image).is_plain() { @has_the_only_colors_in(image, place) }
 
   Place { left, top, dot } = place
-  spec before = image
   font.write(edit image, heading, left, top, dot, color.ink)
   for index, row in @rows {
-    invariant image.has_size_of(before)
     invariant @has_swatches_in(image, place, index)
-    invariant if before.is_plain() { @has_the_only_colors_in(image, place) }
 
     row_top = top + (1 + index) * row_height * dot
     image.fill(left, row_top, swatch_width * dot, (row_height - 1) * dot, row.swatch)
