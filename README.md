@@ -46,8 +46,8 @@ Proved, for every picture that's drawn:
 - The legend has a row for every color on its dome. A sky pixel has a row's color exactly when its
   rate is in that row's range, and each row's swatch is painted in its color. This stops at the
   numbers: printing them beside the swatch is only tested.
-- It's drawn for the speed, limit, latitude and radius that were read from the command line, and a
-  failure to save it is never passed over.
+- It's drawn for the speed, limit, latitude and radius in the options, and saving the maps succeeds
+  only if no file's save failed.
 - After its header, a PPM has the red, green and blue of every pixel of the picture, in order.
 
 Checked at run time, where a failure would be a panic:
@@ -61,6 +61,6 @@ Only tested:
 - That each band is a fixed multiple of the last.
 - All the lettering, which the tests read back from the pixels: the legend against the dome's
   colors, the ring and the ruler against the dome's directions, and the title and caption.
-- The PPM's header, reading the command line, and that each map goes in its own mount's file.
+- The PPM's header, reading the options, the exit codes, and that each map goes in its mount's file.
 - That a full disk leaves an old map whole, and that two runs into one folder at once leave the maps
   of just one of them.
