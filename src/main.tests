@@ -1,6 +1,7 @@
 // These tests run the real main on a simulated machine.
 import server/scenarios {
-  CommandResult, check_concurrent, read_file_bytes, run_command, set_disk_fault, write_file,
+  CommandResult, check_concurrent, main_host, read_file_bytes, run_command, set_disk_fault,
+  write_file,
 }
 
 fn with_tool(scene: fn()) {
@@ -78,4 +79,28 @@ test "two runs at once leave the maps of just one of them" with scenarios {
       "maps --speed 2 --limit 3 --latitude 10 --radius 150",
     )
   )
+}
+
+const old_run = "maps --speed 1 --limit 5 --latitude 40 --radius 150"
+const new_run = "maps --speed 1 --limit 50 --latitude 40 --radius 150"
+
+fn saved_maps() -> List<List<u8>?> {
+  Kind.all.map(kind => read_file_bytes("maps/{kind.file_name}"))
+}
+
+test "a disk that fills up partway leaves all three old maps" with scenarios {
+  with_tool(() => {
+    expect run_command(old_run) == CommandResult {}
+    old_maps = saved_maps()
+
+    // There's room for a new map beside an old one, until the new ones' longer labels use it up.
+    size = old_maps[0]?.size else panic("it was saved")
+    main_host().edit_disk(disk => { disk.free_bytes = size + 10_000 })
+    expect run_command(new_run) == CommandResult {
+      exit_code: 1,
+      stderr: "keyhole: \"maps/equatorial.ppm\": the disk is full\n",
+    }
+
+    expect saved_maps() == old_maps
+  })
 }
