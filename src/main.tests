@@ -104,3 +104,35 @@ test "a disk that fills up partway leaves all three old maps" with scenarios {
     expect saved_maps() == old_maps
   })
 }
+
+// Reports whether every map that's in the folder is one of these.
+fn holds_only(maps: [List<u8>?]) -> Bool {
+  found = saved_maps()
+  Kind.all.all(kind => found[Int(kind)] is none or found[Int(kind)] == maps[Int(kind)])
+}
+
+test "however a run ends, the folder never has a new map beside an old one" with scenarios {
+  set_time_limit(120s)
+  with_tool(() => {
+    expect run_command(new_run) == CommandResult {}
+    new_maps = saved_maps()
+    expect run_command(old_run) == CommandResult {}
+    old_maps = saved_maps()
+
+    ended = simulate(() => run_command(new_run))
+    expect holds_only(old_maps) or holds_only(new_maps)
+    if ended.exit_code == 0 { expect saved_maps() == new_maps }
+
+    // Nothing that it left gets in the way of the next run, or outlasts it.
+    expect run_command(new_run) == CommandResult {}
+    expect saved_maps() == new_maps
+    expect files_in_folder() == ["maps/alt-az.ppm", "maps/equatorial.ppm", "maps/x-y.ppm"]
+  })
+}
+
+fn files_in_folder() -> List<Text> {
+  main_host()
+    .edit_disk(disk => disk.files.keys())
+    .filter(path => path.starts_with("maps/"))
+    .sorted()
+}
