@@ -22,6 +22,7 @@
 7. Only a pixel that holds a keyhole is drawn as unreachable.
 8. The title names the map's own mount, and the ring and the ruler give the azimuth and elevation of
    the sky beside them.
+9. A folder never holds the maps of two different runs, or part of a map.
 
 ## Other rules
 - A center that is exactly on the circle is within it. Those pixels are on the horizon.
@@ -31,5 +32,8 @@
 - Mounts are ideal: they have no end stops, cable wrap, pier to hit or limit on acceleration.
 - There are twelve bands below the limit. The legend leaves out any that no thousandth falls in, and
   a pass that's at or above the limit has none, so its whole sky is red but for the keyholes.
-- Each file is replaced whole, but a run that fails partway can leave new maps beside old ones.
-  Every picture shows the speed, limit and latitude that it was drawn for.
+- A run that fails or is stopped leaves the old maps, unless that happens in its last moment, while
+  it exchanges the files. Then some or all of the three may be missing.
+- A run that's killed can leave hidden drafts, such as `.x-y.ppm.draft`. The next run removes them.
+- If a map's name is taken by a read-only file, a link, a folder or a pipe, no map is replaced.
+- Every picture shows the speed, limit and latitude that it was drawn for, the last to two places.

@@ -7,6 +7,7 @@ a straight pass through each point needs from an altitude-azimuth, an equatorial
     out/keyhole maps --speed 1 --limit 5 --latitude 40
 
 That saves `alt-az.ppm`, `equatorial.ppm` and `x-y.ppm` in the folder `maps`, replacing any old ones.
+The old ones stay until all three new ones are written, so the disk needs room for both sets.
 
 | Option | Meaning |
 |-|-|
@@ -46,9 +47,13 @@ Proved, for every picture that's drawn:
 - The legend has a row for every color on its dome. A sky pixel has a row's color exactly when its
   rate is in that row's range, and each row's swatch is painted in its color. This stops at the
   numbers: printing them beside the swatch is only tested.
-- It's drawn for the speed, limit, latitude and radius in the options, and saving the maps succeeds
-  only if no file's save failed.
+- It's drawn for the speed, limit, latitude and radius in the options.
 - After its header, a PPM has the red, green and blue of every pixel of the picture, in order.
+
+Proved, of the steps that save the maps:
+- No old map is removed until all three new ones are written, and no new one is put in place until
+  all three old ones are gone. Saving succeeds only if all three were put in place and nothing
+  failed. Which file each step acts on, and what's written to it, is only tested.
 
 Checked at run time, where a failure would be a panic:
 - No rate comes out unbounded outside a keyhole's pixel.
@@ -62,5 +67,5 @@ Only tested:
 - All the lettering, which the tests read back from the pixels: the legend against the dome's
   colors, the ring and the ruler against the dome's directions, and the title and caption.
 - The PPM's header, reading the options, the exit codes, and that each map goes in its mount's file.
-- That a full disk leaves an old map whole, and that two runs into one folder at once leave the maps
-  of just one of them.
+- That a full disk or a read-only map leaves the old maps whole, and that a folder holds the maps of
+  just one run after a kill, a power cut, a disk error or two runs at once.

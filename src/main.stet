@@ -3,6 +3,7 @@ import cli
 import io
 import ./color_bar { ColorBar, Speed }
 import ./dome { Dome }
+import ./map_files
 import ./mount { Kind, Latitude, Mount }
 import ./picture
 import ./sky_map { SkyMap }
@@ -36,16 +37,10 @@ fn save_maps(options: Options, folder: Path) {
       and identical(map.mount.latitude, options.latitude)
   }
 
-  claim if succeeds { io.save never failed }
+  claim if succeeds { map_files.replace_all returned _ }
+  claim never uses files except [map_files.replace_all]
 
-  // `io.save` replaces a file whole, which other ways of writing one don't.
-  claim never uses files except [io.make_folders, io.lock, io.save]
-
-  io.make_folders(folder)
-
-  // The maps are compared with each other, so two runs mustn't leave some of each.
-  _lock = io.lock("{folder}/")
-  for kind in Kind.all {
+  map_files.replace_all(folder, kind => {
     map = SkyMap {
       mount: Mount(kind, options.latitude),
       dome: Dome { radius: options.radius },
@@ -53,8 +48,8 @@ fn save_maps(options: Options, folder: Path) {
       bar: ColorBar(options.speed, options.limit),
     }
 
-    io.save("{folder}/{kind.file_name}", picture.draw(map).image.to_ppm())
-  }
+    picture.draw(map).image.to_ppm()
+  })
 }
 
 fn main() -> u8 {
