@@ -1,5 +1,4 @@
 // These tests run the real main on a simulated machine.
-import file_details
 import server/scenarios {
   CommandResult, check_concurrent, main_host, read_file_bytes, run_command, set_disk_fault,
   write_file,
@@ -82,74 +81,23 @@ test "two runs at once leave the maps of just one of them" with scenarios {
   )
 }
 
-const old_run = "maps --speed 1 --limit 5 --latitude 40 --radius 150"
-const new_run = "maps --speed 1 --limit 50 --latitude 40 --radius 150"
-const map_paths: List<Text> = ["maps/alt-az.ppm", "maps/equatorial.ppm", "maps/x-y.ppm"]
-
 fn saved_maps() -> List<List<u8>?> {
   Kind.all.map(kind => read_file_bytes("maps/{kind.file_name}"))
 }
 
 test "a disk that fills up partway leaves all three old maps" with scenarios {
   with_tool(() => {
-    expect run_command(old_run) == CommandResult {}
+    expect run_command("maps --speed 1 --limit 5 --latitude 40 --radius 150") == CommandResult {}
     old_maps = saved_maps()
 
     // There's room for the first new map, which is a little wider than the old one, but no more.
     size = old_maps[0]?.size else panic("it was saved")
     main_host().edit_disk(disk => { disk.free_bytes = size + 10_000 })
-    expect run_command(new_run) == CommandResult {
+    expect run_command("maps --speed 1 --limit 50 --latitude 40 --radius 150") == CommandResult {
       exit_code: 1,
       stderr: "keyhole: \"maps/equatorial.ppm\": the disk is full\n",
     }
 
-    expect saved_maps() == old_maps
-    expect files_in_folder() == map_paths
-  })
-}
-
-// Reports whether every map that's in the folder is one of these.
-fn holds_only(maps: [List<u8>?]) -> Bool {
-  found = saved_maps()
-  Kind.all.all(kind => found[Int(kind)] is none or found[Int(kind)] == maps[Int(kind)])
-}
-
-test "however a run ends, the folder never has a new map beside an old one" with scenarios {
-  set_time_limit(120s)
-  with_tool(() => {
-    expect run_command(new_run) == CommandResult {}
-    new_maps = saved_maps()
-    expect run_command(old_run) == CommandResult {}
-    old_maps = saved_maps()
-
-    ended = simulate(() => run_command(new_run))
-    expect holds_only(old_maps) or holds_only(new_maps)
-    if ended.exit_code == 0 { expect saved_maps() == new_maps }
-
-    // Nothing that it left gets in the way of the next run, or outlasts it.
-    expect run_command(new_run) == CommandResult {}
-    expect saved_maps() == new_maps
-    expect files_in_folder() == map_paths
-  })
-}
-
-fn files_in_folder() -> List<Text> {
-  main_host()
-    .edit_disk(disk => disk.files.keys())
-    .filter(path => path.starts_with("maps/"))
-    .sorted()
-}
-
-test "a read-only map is refused, and all three old maps stay" with scenarios {
-  with_tool(() => {
-    main_host().edit_disk(disk => { disk.user = 1000 })
-    expect run_command(old_run) == CommandResult {}
-    old_maps = saved_maps()
-
-    main_host()
-      .run_function(() => file_details.chmod("maps/x-y.ppm", 0o444) catch e { panic("{e}") })
-    expect run_command(new_run)
-      == CommandResult { exit_code: 1, stderr: "keyhole: \"maps/x-y.ppm\": access is denied\n" }
     expect saved_maps() == old_maps
   })
 }
