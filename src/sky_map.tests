@@ -129,6 +129,12 @@ test "a keyhole at or beside a pixel's very center is the only unbounded rate" {
   expect_keyholes_alone_are_unbounded(each(Kind.all), latitude, each(150, 180, 300, 1999, 2000))
 }
 
+test "a pole that's only just inside the horizon's pixel is still a keyhole" {
+  (latitude, radius) =
+    each((0.29999999999999993, 150), (-0.14999999999999997, 300), (44.99999999999999, 1))
+  expect_keyholes_alone_are_unbounded(:equatorial, Latitude(latitude), Radius(radius))
+}
+
 test "a dome of any size has its keyholes at any latitude" (
   kind: Kind,
   latitude: Latitude,
