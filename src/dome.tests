@@ -38,3 +38,18 @@ test "every sky pixel looks along a unit vector that isn't below the horizon" {
 expect dome.pixels_from_zenith(-90.0) == 180
 expect dome.pixels_from_zenith(40.4) == 50
 expect dome.pixels_from_zenith(40.6) == 49
+
+test "an elevation on either side of a pixel's edge is in the pixel on that side" (
+  radius: Radius,
+  choice: u16,
+) {
+  // The edge between this row and the next one out, anywhere from the zenith to the nadir.
+  row = Int(choice) % (2 * radius)
+  edge = 90.0 * (F64(radius - row) - 0.5) / F64(radius)
+
+  // The edge was rounded, and a product will be, so each side is taken two floats away.
+  above = edge.nextafter(90.0).nextafter(90.0)
+  below = edge.nextafter(-90.0).nextafter(-90.0)
+  expect Dome { radius }.pixels_from_zenith(Elevation(above)) == row
+  expect Dome { radius }.pixels_from_zenith(Elevation(below)) == row + 1
+}
