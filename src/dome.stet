@@ -42,9 +42,12 @@ pub fn Dome.direction(self, pixel: Pixel) -> Vec3<F64> {
 // horizon is outside the circle.
 pub fn Dome.pixels_from_zenith(self, elevation: Elevation) -> Offset {
   claim (F64(result) - F64(@radius) * (90.0 - elevation) / 90.0).abs() <= 0.5001
+  claim never panics
 
-  distance = (F64(@radius) * (90.0 - elevation) / 90.0).round()
-  Offset(distance.to_int(0, 2 * @radius) else panic("the nadir is two radii from the zenith"))
+  // This counts from the horizon, since `90.0 - elevation` would lose an elevation's last digits.
+  height = (F64(@radius) * elevation / 90.0).round()
+  prove height.abs() <= F64(@radius) + 0.6
+  Offset(@radius - (height.to_int() else panic("the nadir is a radius below the horizon")))
 }
 
 // Degrees above the horizon.
