@@ -45,8 +45,8 @@ Proved, for every picture that's drawn:
   altitude-azimuth map, the top and bottom of the X-Y map's circle, and the pixel of the equatorial
   map's meridian that's nearest to a celestial pole.
 - The legend has a row for every color on its dome. A sky pixel has a row's color exactly when its
-  rate is in that row's range, and each row's swatch is painted in its color. This stops at the
-  numbers: printing them beside the swatch is only tested.
+  rate is in that row's range, and each row's whole swatch is in the picture, in its color. This
+  stops at the numbers: printing them beside the swatch is only tested.
 - It's drawn for the speed, limit, latitude and radius in the options.
 - After its header, a PPM has the red, green and blue of every pixel of the picture, in order.
 

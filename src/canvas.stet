@@ -28,18 +28,26 @@ pub fn Canvas.set(edit self, x: Int, y: Int, color: Color) { @rows[y][x] = color
 pub fn Canvas.fill(edit self, left: Int, top: Int, width: Int, height: Int, color: Color) {
   claim @has_size_of(old self)
   claim @is_filled(old self, left, top, left + width, top + height, color)
+  claim if width > 0 and height > 0 { @holds(left, top, left + width, top + height) }
 
   spec before = self
   for y in top..top + height {
     invariant @has_size_of(before) and @is_filled(before, left, top, left + width, y, color)
+    invariant if width > 0 and y > top { @holds(left, top, left + width, y) }
 
     spec above = self
     for x in left..left + width {
       invariant @has_size_of(above) and @is_filled(above, left, y, x, y + 1, color)
+      invariant if x > left { @holds(left, y, x, y + 1) }
 
       @set(x, y, color)
     }
   }
+}
+
+// Reports whether all of a rectangle is in the image.
+pub spec fn Canvas.holds(self, left: Int, top: Int, right: Int, bottom: Int) -> Bool {
+  0 <= left and right <= @width and 0 <= top and bottom <= @rows.size
 }
 
 // Reports whether this is `before` with one rectangle filled in.

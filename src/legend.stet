@@ -92,6 +92,12 @@ spec fn Place.is_in_swatch(self, index: Int, x: Int, y: Int) -> Bool {
   @left <= x < @left + swatch_width * @dot and top <= y < top + (row_height - 1) * @dot
 }
 
+// Reports whether the first `count` swatches are wholly in the image.
+spec fn Place.fits_swatches(self, image: Canvas, count: Int) -> Bool {
+  bottom = @top + (1 + count) * row_height * @dot - @dot
+  count == 0 or image.holds(@left, @top + row_height * @dot, @left + swatch_width * @dot, bottom)
+}
+
 pub spec fn Legend.has_swatch_at(self, place: Place, x: Int, y: Int) -> Bool {
   any index in 0..@rows.size { place.is_in_swatch(index, x, y) }
 }
@@ -111,7 +117,7 @@ spec fn Legend.has_swatches_in(self, image: Canvas, place: Place, count: Int) ->
 }
 
 pub spec fn Legend.is_shown_in(self, image: Canvas, place: Place) -> Bool {
-  @has_swatches_in(image, place, @rows.size)
+  place.fits_swatches(image, @rows.size) and @has_swatches_in(image, place, @rows.size)
 }
 
 pub fn Legend.draw(self, edit image: Canvas, place: Place) {
@@ -122,6 +128,7 @@ pub fn Legend.draw(self, edit image: Canvas, place: Place) {
   Place { left, top, dot } = place
   font.write(edit image, heading, left, top, dot, color.ink)
   for index, row in @rows {
+    invariant place.fits_swatches(image, index)
     invariant @has_swatches_in(image, place, index)
 
     row_top = top + (1 + index) * row_height * dot
