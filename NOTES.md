@@ -9,6 +9,10 @@
 - **Are the other mounts' keyholes unreachable too?** The spec names only the zenith of the
   altitude-azimuth map. The rate is just as unbounded at the celestial pole for an equatorial mount,
   and at both ends of an X-Y mount's fixed axis, so the pixels that hold those are unreachable too.
+- **Is a celestial pole that's just below the horizon a keyhole?** It's taken to be one if it's
+  still within the horizon's pixel, so a site within 0.15° of the equator (0.3° at the smallest
+  radius) gets two unreachable pixels. No pass above the horizon meets the lower pole, so that pixel
+  could show its center's rate instead, which is some 190 times the pass's speed or more.
 - **Which way does the X-Y mount stand?** Its fixed axis is taken to lie north to south.
 
 ## Rules that must always hold
@@ -20,12 +24,13 @@
 5. No pass through a point needs more there than the map says, and some pass needs that much.
 6. The legend tells the truth: a color stands for the rates that are printed beside it.
 7. Only a pixel that holds a keyhole is drawn as unreachable.
-8. The title names the map's own mount, and the ring and the ruler give the azimuth and elevation of
-   the sky beside them.
+8. The title names the map's own mount. The ring gives the azimuth of the sky beside it, and the
+   ruler gives the elevation of the point of the meridian that's level with it.
 9. A folder never holds the maps of two different runs, or part of a map.
 
 ## Other rules
 - A center that is exactly on the circle is within it. Those pixels are on the horizon.
+- A pole that's exactly on the edge of two pixels is in the one that's farther from the horizon.
 - A rate is rounded to the nearest thousandth of a degree per second before it's given a color.
 - One motor limit applies to both axes of all three mounts.
 - The pass's speed is measured against the ground, so the Earth's turning isn't added to it.

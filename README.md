@@ -20,7 +20,8 @@ It exits with 2 for a bad option, and with 1 if a map can't be saved.
 
 ## Reading a map
 You're looking straight up, so north is at the top and **east is on the left**. Elevation falls
-evenly from the middle to the rim. Each pixel shows the busier axis, for the worst heading there.
+evenly from the middle to the rim, and the ruler gives it along the line from N to S. Each pixel
+shows the busier axis, for the worst heading through its center.
 
 - **Blue to yellow:** the mount keeps up. The bands run from the pass's speed to the limit, each a
   fixed multiple of the last, and they're the same on all three maps.
@@ -42,18 +43,18 @@ Proved, for every picture that's drawn:
 - A rate gets the limit color exactly when it's at or above the motor limit. No rate is below the
   pass's own speed, so a pass that's at the limit is never shown as within reach.
 - A sky pixel has the unreachable color exactly when it holds a keyhole. Those are the zenith of the
-  altitude-azimuth map, the top and bottom of the X-Y map's circle, and the pixel of the equatorial
-  map's meridian that's nearest to a celestial pole.
+  altitude-azimuth map, the top and bottom of the X-Y map's circle, and any pixel of the equatorial
+  map's meridian that a celestial pole falls in, to within 0.0001 of a pixel.
 - The legend has a row for every color on its dome. A sky pixel has a row's color exactly when its
   rate is in that row's range, and each row's whole swatch is in the picture, in its color. This
   stops at the numbers: printing them beside the swatch is only tested.
 - It's drawn for the speed, limit, latitude and radius in the options.
 - After its header, a PPM has the red, green and blue of every pixel of the picture, in order.
 
-Proved, of the steps that save the maps:
-- No old map is removed until all three new ones are written, and no new one is put in place until
-  all three old ones are gone. Saving succeeds only if all three were put in place and nothing
-  failed. Which file each step acts on, and what's written to it, is only tested.
+Proved, of the order of the steps that save the maps. What a step does to its file is only tested.
+- All three new maps are written before an old one is removed, and all three old ones are removed
+  before a new one is put in place.
+- Saving succeeds only if all three were put in place, and no write, removal or rename failed.
 
 Checked at run time, where a failure would be a panic:
 - No rate comes out unbounded outside a keyhole's pixel.
@@ -63,7 +64,8 @@ Checked at run time, where a failure would be a panic:
 Only tested:
 - The rates themselves, against textbook angles measured along real passes and a closed formula.
   That includes their rounding, and which point of the sky a pixel looks at.
-- That each band is a fixed multiple of the last.
+- Which pixel a pole goes in when it's right beside the edge of two.
+- That each band is a fixed multiple of the last, to the nearest thousandth.
 - All the lettering, which the tests read back from the pixels: the legend against the dome's
   colors, the ring and the ruler against the dome's directions, and the title and caption.
 - The PPM's header, reading the options, the exit codes, and that each map goes in its mount's file.
