@@ -68,8 +68,12 @@ fn Scales.draw_ruler(self, edit image: Canvas) {
   font.write(edit image, "ELEVATION", x - ruler_width * @dot, top - 18 * @dot, @dot, color.ink)
 
   for elevation in 0..=90 by 15 {
+    invariant if (old image).is_plain() { image.is_plain() }
+
     distance = @dome.pixels_from_zenith(Elevation(F64(elevation)))
     for y in [@zenith_y - distance, @zenith_y + distance] {
+      invariant if (old image).is_plain() { image.is_plain() }
+
       image.fill(x - 5 * @dot, y - @dot / 2, 5 * @dot, @dot, color.faint_ink)
       write_centered(edit image, "{elevation}°".pad_start(3), x - 18 * @dot, y, @dot)
     }
