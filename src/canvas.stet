@@ -32,13 +32,13 @@ pub fn Canvas.fill(edit self, left: Int, top: Int, width: Int, height: Int, colo
 
   spec before = self
   for y in top..top + height {
+    // The rectangle is filled down to this row, and that much of it is in the image.
     invariant @has_size_of(before) and @is_filled(before, left, top, left + width, y, color)
     invariant if width > 0 and y > top { @holds(left, top, left + width, y) }
 
     spec above = self
     for x in left..left + width {
       invariant @has_size_of(above) and @is_filled(above, left, y, x, y + 1, color)
-      invariant if x > left { @holds(left, y, x, y + 1) }
 
       @set(x, y, color)
     }

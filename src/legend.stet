@@ -128,7 +128,6 @@ pub fn Legend.draw(self, edit image: Canvas, place: Place) {
   Place { left, top, dot } = place
   font.write(edit image, heading, left, top, dot, color.ink)
   for index, row in @rows {
-    invariant place.fits_swatches(image, index)
     invariant @has_swatches_in(image, place, index)
 
     row_top = top + (1 + index) * row_height * dot

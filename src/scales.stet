@@ -72,8 +72,6 @@ fn Scales.draw_ruler(self, edit image: Canvas) {
 
     distance = @dome.pixels_from_zenith(Elevation(F64(elevation)))
     for y in [@zenith_y - distance, @zenith_y + distance] {
-      invariant if (old image).is_plain() { image.is_plain() }
-
       image.fill(x - 5 * @dot, y - @dot / 2, 5 * @dot, @dot, color.faint_ink)
       write_centered(edit image, "{elevation}°".pad_start(3), x - 18 * @dot, y, @dot)
     }
