@@ -1,19 +1,12 @@
 # Notes
 
 ## Open questions about the spec
-- **Which way does the pass go?** The spec gives its speed and one point, but no heading. Each pixel
-  shows the worst heading: the most that either axis is asked for *at that point*, by any straight
-  pass through it. That is also the peak of the whole pass that comes nearest to the keyhole there.
-  (The peak along *every* pass through a point would be unbounded everywhere, since one of them goes
-  on to hit the keyhole.)
-- **Are the other mounts' keyholes unreachable too?** The spec names only the zenith of the
-  altitude-azimuth map. The rate is just as unbounded at the celestial pole for an equatorial mount,
-  and at both ends of an X-Y mount's fixed axis, so the pixels that hold those are unreachable too.
-- **Is a celestial pole that's just below the horizon a keyhole?** It's taken to be one if it's
-  still within the horizon's pixel, so a site within 0.15° of the equator (0.3° at the smallest
-  radius) gets two unreachable pixels. No pass above the horizon meets the lower pole, so that pixel
-  could show its center's rate instead, which is some 190 times the pass's speed or more.
-- **Which way does the X-Y mount stand?** Its fixed axis is taken to lie north to south.
+- **Can a line of passes fall in a leap second?** The ticket says only that times are UTC. Every day
+  is taken to have 86,400 seconds, so `23:59:60` is refused, and an arc across a leap second is
+  taken to be a second shorter than it is.
+- **Which fault is first, when a pass of one line is followed by a bad line?** It's the pass's, if
+  the bad line has four fields and another name. Otherwise the bad line may have been meant as the
+  pass's second, so it's the one that's named.
 
 ## Rules that must always hold
 1. A pixel is sky exactly when its center lies within the dome's circle. Outside it, only the
@@ -27,8 +20,19 @@
 8. The title names the map's own mount. The ring gives the azimuth of the sky beside it, and the
    ruler gives the elevation of the point of the meridian that's level with it.
 9. A folder never holds the maps of two different runs, or part of a map.
+10. Every moment of a real pass that's over, however brief and wherever it falls between two lines,
+    is inside a printed stretch.
+11. No moment needs more than the printed peak, and a mount is `ok` exactly when that peak is a rate
+    below the limit.
+12. The maps are the same with or without `--passes`.
+13. A file of passes that's refused leaves the maps untouched. A report is printed only once the
+    maps are saved.
 
 ## Other rules
+- A celestial pole that's below the horizon is drawn as a keyhole if it's still within the horizon's
+  pixel, so a site within 0.15° of the equator (0.3° at the smallest radius) gets two.
+- The report has no pixels. There, both ends of a mount's fixed axis are keyholes, so a pole that's
+  below the horizon makes a moment unreachable only if it's nearer than 0.0005°.
 - A center that is exactly on the circle is within it. Those pixels are on the horizon.
 - A pole that's exactly on the edge of two pixels is in the one that's farther from the horizon.
 - A rate is rounded to the nearest thousandth of a degree per second before it's given a color.
@@ -42,3 +46,13 @@
 - A run that's killed can leave hidden drafts, such as `.x-y.ppm.draft`. The next run removes them.
 - If a map's name is taken by a read-only file, a link, a folder or a pipe, no map is replaced.
 - Every picture shows the speed, limit and latitude that it was drawn for, the last to two places.
+- In a file of passes, tabs count as spaces, and a line of nothing else is blank. A `#` begins a
+  comment only as a line's first character, and a byte-order mark at the top is ignored.
+- A line that isn't a comment has to be UTF-8. A name is printed just as it's given.
+- An angle may have a sign or an exponent, as `--latitude` may.
+- A pass that only touches the horizon has risen, for that one moment. If it's over then, and that's
+  on a whole second, the stretch ends when it starts.
+- What's within rounding error of a tie is treated as one. A rate that's halfway between two
+  thousandths rounds up, a moment that's 0.0005° from a keyhole is reachable, a point that's 0.0005°
+  from opposite is refused, and a target that rises or sets on a whole second gains no extra one.
+- A stretch that ends in the last second of the year 9999 is rounded up to `10000-01-01T00:00:00Z`.
