@@ -1,0 +1,36 @@
+// A real pass: where a target is on the sky, at a series of times.
+import vectors { Vec3 }
+import extra/space
+import ./dome { Elevation }
+
+// Degrees from north, through east.
+pub type Azimuth = F64 where 0.0 <= it <= 360.0
+
+// The most, in radians, that floats can put an angle between two directions off by. Input in round
+// numbers often lands exactly on a threshold, and this keeps it from falling on either side by luck.
+pub const rounding_error = 4e-15
+
+// `direction` is a unit vector in the sky frame, where x is east, y is north and z is up.
+pub data Point { time: Moment, direction: Vec3<F64> }
+
+pub fn Point.new(time: Moment, azimuth: Azimuth, elevation: Elevation) -> Point {
+  // These are exact at each quarter turn, so the zenith is one point, and the horizon has no height.
+  bearing = space.direction_from_degrees(90.0 - azimuth)
+  slope = space.direction_from_degrees(F64(elevation))
+  Point { time, direction: Vec3.of(bearing * slope.x, slope.y) }
+}
+
+// Reports whether two points are so nearly opposite that neither arc between them is the shorter.
+pub fn Point.is_opposite(self, other: Point) -> Bool {
+  space.angle_between(@direction, -other.direction) <= (0.0005).to_radians() + rounding_error
+}
+
+// `line` is the number of the pass's first line in its file.
+pub data Pass { name: Text, line: Int, points: List<Point> }
+
+// Reports whether each point leads to the next by just one arc, which takes some time.
+pub spec fn Pass.is_in_sequence(self) -> Bool {
+  every at in 1..@points.size {
+    @points[at - 1].time < @points[at].time and not @points[at - 1].is_opposite(@points[at])
+  }
+}
