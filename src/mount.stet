@@ -6,7 +6,9 @@
 import vectors { Vec2, Vec3, vec2, vec3 }
 import extra/dual { Dual, Elementary }
 import extra/space { Mat3 }
+import ./arc { Motion }
 import ./dome { Dome, Elevation, Pixel }
+import ./pass { rounding_error }
 
 pub table Kind | file_name: Str   | title: Str {
   alt_az       | "alt-az.ppm"     | "ALTITUDE-AZIMUTH MOUNT"
@@ -96,4 +98,37 @@ pub fn Mount.peak_gain(self, direction: Vec3<F64>) -> F64? {
 fn steepest_slope(angle: AlongPasses) -> F64? {
   slope = angle.d[0].hypot(angle.d[1])
   if vectors.is_finite(slope) { slope } else { none }
+}
+
+pub type Axis = fixed | carried
+
+// Returns a unit vector in the sky frame that points at one keyhole, and away from the other.
+pub fn Mount.fixed_axis(self) -> Vec3<F64> { @from_sky.transpose().z }
+
+// A real pass is unreachable when it's nearer to a keyhole than the angle with this sine.
+const keyhole_sine = (0.0005).to_radians().sin() - rounding_error
+
+// A value with its derivative along one pass.
+type AlongPass = Dual<F64, 1>
+
+// Returns the speed of one axis, as a multiple of the target's own, for the target's real heading.
+// Where that's unreachable, the fixed axis has none, and the carried one is taken to rest. So as a
+// target on a great circle nears a keyhole, the first never falls, and the second never rises.
+pub fn Mount.gain(self, axis: Axis, motion: Motion) -> F64? {
+  target = @from_sky.apply(motion.direction)
+  if target.xy().length() < keyhole_sine {
+    return if axis is :fixed { none } else { 0.0 }
+  }
+
+  heading = @from_sky.apply(motion.heading)
+  moving = vec3(
+    AlongPass { v: target.x, d: [heading.x] },
+    AlongPass { v: target.y, d: [heading.y] },
+    AlongPass { v: target.z, d: [heading.z] },
+  )
+  (fixed, carried) = axis_angles(moving)
+  match axis {
+    :fixed => fixed.d[0].abs()
+    :carried => carried.d[0].abs()
+  }
 }

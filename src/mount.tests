@@ -76,6 +76,45 @@ test "no heading needs more than the peak, and one needs that much" (
   expect 0.99996 < ratio < 1.000001
 }
 
+test "the busier axis turns as fast as the textbook's, for any one heading" (
+  kind: Kind,
+  whole_latitude: WholeLatitude,
+  whole_azimuth: WholeAzimuth,
+  whole_elevation: WholeElevation,
+  whole_heading: WholeAzimuth,
+) {
+  (azimuth, elevation) = (F64(whole_azimuth), F64(whole_elevation) + 0.5)
+  latitude = Latitude(F64(whole_latitude))
+  angle = F64(whole_heading).to_radians()
+  motion = Motion {
+    direction: toward(azimuth, elevation),
+    heading: toward(azimuth, elevation + 90.0) * angle.cos()
+      + toward(azimuth + 90.0, 0.0) * angle.sin(),
+  }
+
+  gains = Axis.all.filter_map(axis => Mount(kind, latitude).gain(axis, motion))
+  ratio = max(gains[0], gains[1]) / measured_gain(kind, latitude, motion.direction, motion.heading)
+  expect ratio.is_near(1.0, 1e-6)
+}
+
+fn is_reachable(kind: Kind, latitude: Latitude, azimuth: F64, elevation: F64) -> Bool {
+  motion = Motion { direction: toward(azimuth, elevation), heading: toward(azimuth + 90.0, 0.0) }
+  Mount(kind, latitude).gain(:fixed, motion) is not none
+}
+
+test "a real pass is unreachable when it's nearer than 0.0005° to either keyhole" {
+  (gap, expected) = each((0.0, false), (0.000499999, false), (0.0005, true), (0.000500001, true))
+  expect is_reachable(:alt_az, 40.0, 77.0, 90.0 - gap) == expected
+  expect is_reachable(:x_y, 40.0, 360.0 - gap, 0.0) == expected
+  expect is_reachable(:x_y, 40.0, 180.0, gap) == expected
+  for degrees in 0..=90 {
+    expect is_reachable(:equatorial, Latitude(F64(degrees)), 0.0, F64(degrees) + gap) == expected
+    expect is_reachable(:equatorial, Latitude(-F64(degrees)), 180.0, F64(degrees) - gap) == expected
+  }
+}
+
+expect (Mount(:equatorial, 40.0).fixed_axis() - toward(0.0, 40.0)).length() < 1e-15
+
 // Lists the rows of a dome's keyholes, at one pixel to the degree.
 fn keyhole_rows(kind: Kind, latitude: Latitude) -> List<Int> {
   sky = Dome { radius: 90 }
