@@ -3,6 +3,7 @@ import math { pi }
 import vectors { Vec3, vec2 }
 import extra/space
 import ./pass { Point, rounding_error }
+import ./stretch { Stretch }
 
 // Where the target is and which way it's going, as unit vectors in the sky frame.
 pub data Motion { direction: Vec3<F64>, heading: Vec3<F64> }
@@ -93,3 +94,14 @@ pub fn Arc.split_around(self, part: Part, axis: Vec3<F64>) -> List<Part> {
   pieces.push(Part { from, to: part.to })
   pieces
 }
+
+// Rounds a part's start down and its end up to a whole second.
+pub fn Arc.whole_seconds(self, part: Part) -> Stretch {
+  from = part.from.floor().to_int() else panic("a part is within its arc")
+  to = part.to.ceil().to_int() else panic("a part is within its arc")
+  start = @start.time.ms()
+  Stretch { start: (start + from).floor_div(1000), end: (start + to).ceil_div(1000) }
+}
+
+// Returns the milliseconds from the arc's start to a whole second.
+pub fn Arc.elapsed_at(self, second: Int) -> F64 { F64(second * 1000 - @start.time.ms()) }

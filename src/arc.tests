@@ -52,3 +52,10 @@ test "an arc is split where it's nearest to an axis, and where it's farthest" {
   middle = Part { from: 40_000.0, to: 110_000.0 }
   expect across.split_around(middle, pole) == [middle]
 }
+
+test "a part is rounded outward to whole seconds, before 1970 too" {
+  early = Arc(Point(Moment.from_ms(-2250), 0.0, 10.0), Point(Moment.from_seconds(5), 0.0, 20.0))
+  expect early.whole_seconds(Part { from: 250.0, to: 3250.0 }) == Stretch { start: -2, end: 1 }
+  expect early.whole_seconds(Part { from: 249.9, to: 3250.1 }) == Stretch { start: -3, end: 2 }
+  expect early.elapsed_at(1) == 3250.0
+}
