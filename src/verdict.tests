@@ -1,6 +1,8 @@
+import random { Rng }
 import ./dome { Elevation }
-import ./mount { Kind }
+import ./mount { Kind, Latitude }
 import ./pass { Azimuth, Point }
+import ./pass_model { Line }
 
 // Judges points that are given as (second, azimuth, elevation), at latitude 40.
 fn outcome(kind: Kind, limit: Rate, lines: [(Int, F64, F64)]) -> Text {
@@ -41,5 +43,60 @@ test "a rate that's halfway between two thousandths rounds up" {
     start = F64(degrees)
     expect outcome(kind, 2, [(0, 90.0, start), (10, 90.0, start + 19.995)]) == "2.000 [(0, 10)]"
     expect outcome(kind, 2, [(0, 90.0, start), (10, 90.0, start + 19.994999)]) == "1.999 []"
+  }
+}
+
+fn between(edit rng: Rng, low: F64, high: F64) -> F64 { low + (high - low) * rng.float() }
+
+// Returns the two ends of an arc that misses a point by 0.0001° to 10°.
+fn graze(edit rng: Rng, azimuth: F64, elevation: F64) -> List<(F64, F64)> {
+  center = pass_model.toward(azimuth, elevation)
+  angle = between(edit rng, 0.0, 360.0).to_radians()
+  heading = pass_model.toward(azimuth, elevation + 90.0) * angle.cos()
+    + pass_model.toward(azimuth + 90.0, 0.0) * angle.sin()
+  miss = (10.0).pow(between(edit rng, -4.0, 1.0)).to_radians()
+  nearest = center + center.cross(heading) * miss
+  [-1.0, 1.0].map(side => {
+    end = nearest + heading * (side * (10.0).pow(between(edit rng, -3.0, 1.0)))
+    (end.x.atan2(end.y).to_degrees().floor_mod(360.0), end.z.atan2(end.xy().length()).to_degrees())
+  })
+}
+
+// These numbers are drawn from a seed so that none is round, since the model can't settle a tie.
+test "a verdict agrees with the slow model" (seed: u64, kind: Kind) {
+  var rng = random.new(seed)
+  latitude = Latitude(between(edit rng, -90.0, 90.0))
+  tilt = match kind {
+    :alt_az => 90.0
+    :equatorial => F64(latitude)
+    :x_y => 0.0
+  }
+
+  var places = List<(F64, F64)>()
+  while places.size < 2 or (places.size < 5 and rng.below(3) > 0) {
+    match rng.below(4) {
+      0 => places += graze(edit rng, 0.0, tilt)
+      1 => places += graze(edit rng, 180.0, -tilt)
+      else => places.push((between(edit rng, 0.0, 360.0), between(edit rng, -50.0, 90.0)))
+    }
+  }
+
+  var ms = 0, points = List<Point>(), lines = List<Line>()
+  for (azimuth, elevation) in places {
+    ms += (10.0).pow(between(edit rng, 2.0, 6.0)).to_int_clamped()
+    points.push(Point(Moment.from_ms(ms), Azimuth(azimuth), Elevation(elevation)))
+    lines.push(Line { ms, azimuth, elevation })
+  }
+
+  limit = (10.0).pow(between(edit rng, 1.0, 5.0)).to_int_clamped()
+  found = judge(Pass { name: "A", line: 1, points }, Mount(kind, latitude), Rate.units(limit))
+  expected = pass_model.judge(lines, kind, latitude, limit)
+  expect (found is none) == (expected is none)
+  if found is some(actual) and expected is some(model) {
+    expect actual.stretches.map(over => (over.start, over.end)) == model.stretches
+    match actual.peak {
+      :finite(rate) => expect F64(rate.units).is_near(1000.0 * model.peak, 0.5 + 1e-6 * model.peak)
+      :unbounded => expect model.peak == F64.infinity()
+    }
   }
 }
