@@ -10,10 +10,10 @@ import ./arc { Motion }
 import ./dome { Dome, Elevation, Pixel }
 import ./pass { rounding_error }
 
-pub table Kind | file_name: Str   | title: Str {
-  alt_az       | "alt-az.ppm"     | "ALTITUDE-AZIMUTH MOUNT"
-  equatorial   | "equatorial.ppm" | "EQUATORIAL MOUNT"
-  x_y          | "x-y.ppm"        | "X-Y MOUNT"
+pub table Kind | label: Str   | file_name: Str   | title: Str {
+  alt_az       | "alt-az"     | "alt-az.ppm"     | "ALTITUDE-AZIMUTH MOUNT"
+  equatorial   | "equatorial" | "equatorial.ppm" | "EQUATORIAL MOUNT"
+  x_y          | "x-y"        | "x-y.ppm"        | "X-Y MOUNT"
 }
 
 // Degrees north of the equator.

@@ -28,6 +28,9 @@ pub fn Point.is_opposite(self, other: Point) -> Bool {
 // `line` is the number of the pass's first line in its file.
 pub data Pass { name: Text, line: Int, points: List<Point> }
 
+// The shorter arc between two points that are below the horizon is below it too.
+pub fn Pass.rises(self) -> Bool { @points.any(point => point.direction.z >= 0.0) }
+
 // Reports whether each point leads to the next by just one arc, which takes some time.
 pub spec fn Pass.is_in_sequence(self) -> Bool {
   every at in 1..@points.size {

@@ -14,13 +14,11 @@ pub data Verdict { peak: Demand, stretches: List<Stretch> }
 
 pub fn Verdict.keeps_up(self) -> Bool { @stretches.is_empty() }
 
-// Returns none if the pass never rises.
-pub fn judge(track: Pass, mount: Mount, limit: Rate) -> Verdict? {
-  var peak: Demand = :finite(0), stretches = List<Stretch>(), has_risen = false
+pub fn judge(track: Pass, mount: Mount, limit: Rate) -> Verdict {
+  var peak: Demand = :finite(0), stretches = List<Stretch>()
   for at in 1..track.points.size {
     path = Arc(track.points[at - 1], track.points[at])
     visible = path.visible_part() else continue
-    has_risen = true
     for piece in path.split_around(visible, mount.fixed_axis()) {
       for axis in Axis.all {
         (most, over) = Drive { mount, axis, path, limit }.judge(piece)
@@ -30,7 +28,6 @@ pub fn judge(track: Pass, mount: Mount, limit: Rate) -> Verdict? {
     }
   }
 
-  if not has_risen { return none }
   Verdict { peak, stretches: stretch.join(stretches) }
 }
 

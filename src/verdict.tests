@@ -8,7 +8,9 @@ import ./pass_model { Line }
 fn outcome(kind: Kind, limit: Rate, lines: [(Int, F64, F64)]) -> Text {
   points =
     lines.map(((second, az, el)) => Point(Moment.from_seconds(second), Azimuth(az), Elevation(el)))
-  found = judge(Pass { name: "A", line: 1, points }, Mount(kind, 40.0), limit) else return "none"
+  track = Pass { name: "A", line: 1, points }
+  if not track.rises() { return "none" }
+  found = judge(track, Mount(kind, 40.0), limit)
   peak = if found.peak is :finite(rate) { "{rate}" } else { "unreachable" }
   "{peak} {found.stretches.map(over => (over.start, over.end))}"
 }
@@ -89,10 +91,11 @@ test "a verdict agrees with the slow model" (seed: u64, kind: Kind) {
   }
 
   limit = (10.0).pow(between(edit rng, 1.0, 5.0)).to_int_clamped()
-  found = judge(Pass { name: "A", line: 1, points }, Mount(kind, latitude), Rate.units(limit))
+  track = Pass { name: "A", line: 1, points }
   expected = pass_model.judge(lines, kind, latitude, limit)
-  expect (found is none) == (expected is none)
-  if found is some(actual) and expected is some(model) {
+  expect track.rises() == (expected is not none)
+  if expected is some(model) {
+    actual = judge(track, Mount(kind, latitude), Rate.units(limit))
     expect actual.stretches.map(over => (over.start, over.end)) == model.stretches
     match actual.peak {
       :finite(rate) => expect F64(rate.units).is_near(1000.0 * model.peak, 0.5 + 1e-6 * model.peak)

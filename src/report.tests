@@ -1,0 +1,200 @@
+import ./pass_file
+
+fn report_on(file: Str, latitude: Latitude, limit: Rate) -> Text {
+  write(pass_file.parse(file), latitude, limit)
+}
+
+test "a pass near the zenith" {
+  file = """
+    ISS,2027-01-07T18:00:00Z,274,60
+    ISS,2027-01-07T18:01:00Z,86,60
+    """
+  expect report_on(file, 40.0, 5) == """
+    ISS (line 1)
+      alt-az 24.783 over
+        2027-01-07T18:00:25Z to 2027-01-07T18:00:35Z
+      equatorial 1.349 ok
+      x-y 0.998 ok
+    alt-az keeps up with 0 of 1
+    equatorial keeps up with 1 of 1
+    x-y keeps up with 1 of 1
+
+    """
+}
+
+test "passes through a keyhole, and one that grazes it" {
+  file = """
+    Overhead,2027-01-07T18:00:00Z,270,60
+    Overhead,2027-01-07T18:01:00Z,90,60
+    Polar,2027-01-07T18:10:00Z,0,20
+    Polar,2027-01-07T18:10:30Z,0,50
+    Graze,2027-01-07T18:20:00Z,270.01,60
+    Graze,2027-01-07T18:21:01Z,89.99,60
+    """
+  expect report_on(file, 40.0, 5) == """
+    Overhead (line 1)
+      alt-az unreachable over
+        2027-01-07T18:00:29Z to 2027-01-07T18:00:31Z
+      equatorial 1.305 ok
+      x-y 1.000 ok
+    Polar (line 3)
+      alt-az 1.000 ok
+      equatorial unreachable over
+        2027-01-07T18:10:19Z to 2027-01-07T18:10:21Z
+      x-y 1.000 ok
+    Graze (line 5)
+      alt-az 9761.233 over
+        2027-01-07T18:20:30Z to 2027-01-07T18:20:31Z
+      equatorial 1.284 ok
+      x-y 0.984 ok
+    alt-az keeps up with 1 of 3
+    equatorial keeps up with 2 of 3
+    x-y keeps up with 3 of 3
+
+    """
+}
+
+test "a rate is rounded before it's compared with the limit" {
+  file = """
+    At the limit,2027-01-07T18:00:00.250Z,180,10
+    At the limit,2027-01-07T18:00:10.250Z,180,30
+    Just under,2027-01-07T18:01:00Z,180,10
+    Just under,2027-01-07T18:01:10Z,180,29.99
+    Rounds up,2027-01-07T18:02:00Z,180,10
+    Rounds up,2027-01-07T18:02:10Z,180,29.996
+    Parked,2027-01-07T18:03:00Z,160,35
+    Parked,2027-01-07T19:03:00Z,160,35
+    """
+  expect report_on(file, 40.0, 2) == """
+    At the limit (line 1)
+      alt-az 2.000 over
+        2027-01-07T18:00:00Z to 2027-01-07T18:00:11Z
+      equatorial 2.000 over
+        2027-01-07T18:00:00Z to 2027-01-07T18:00:11Z
+      x-y 2.000 over
+        2027-01-07T18:00:00Z to 2027-01-07T18:00:11Z
+    Just under (line 3)
+      alt-az 1.999 ok
+      equatorial 1.999 ok
+      x-y 1.999 ok
+    Rounds up (line 5)
+      alt-az 2.000 over
+        2027-01-07T18:02:00Z to 2027-01-07T18:02:10Z
+      equatorial 2.000 over
+        2027-01-07T18:02:00Z to 2027-01-07T18:02:10Z
+      x-y 2.000 over
+        2027-01-07T18:02:00Z to 2027-01-07T18:02:10Z
+    Parked (line 7)
+      alt-az 0.000 ok
+      equatorial 0.000 ok
+      x-y 0.000 ok
+    alt-az keeps up with 2 of 4
+    equatorial keeps up with 2 of 4
+    x-y keeps up with 2 of 4
+
+    """
+}
+
+test "only moments at or above the horizon count" {
+  file = """
+    Under north,2027-01-07T18:00:00Z,350,-2
+    Under north,2027-01-07T18:00:20Z,10,-2
+    Rising,2027-01-07T18:05:00Z,90,-10
+    Rising,2027-01-07T18:05:05Z,90,20
+    Across north,2027-01-07T18:10:00Z,350,2
+    Across north,2027-01-07T18:10:20Z,10,2
+    Horizon,2027-01-07T18:15:00Z,170,0
+    Horizon,2027-01-07T18:15:25Z,190,0
+    """
+  expect report_on(file, 40.0, 5) == """
+    Under north (line 1)
+      never rises
+    Rising (line 3)
+      alt-az 6.000 over
+        2027-01-07T18:05:01Z to 2027-01-07T18:05:05Z
+      equatorial 4.830 ok
+      x-y 6.000 over
+        2027-01-07T18:05:01Z to 2027-01-07T18:05:05Z
+    Across north (line 5)
+      alt-az 1.000 ok
+      equatorial 1.624 ok
+      x-y 28.202 over
+        2027-01-07T18:10:05Z to 2027-01-07T18:10:15Z
+    Horizon (line 7)
+      alt-az 0.800 ok
+      equatorial 1.245 ok
+      x-y unreachable over
+        2027-01-07T18:15:12Z to 2027-01-07T18:15:13Z
+    alt-az keeps up with 2 of 3
+    equatorial keeps up with 3 of 3
+    x-y keeps up with 0 of 3
+
+    """
+}
+
+test "stretches that touch once they're rounded are joined" {
+  file = """
+    Drone,2027-01-07T18:00:00Z,120,10
+    Drone,2027-01-07T18:00:02.4Z,120,25
+    Drone,2027-01-07T18:00:03.5Z,120,26
+    Drone,2027-01-07T18:00:05.5Z,120,40
+    Drone,2027-01-07T18:00:20Z,120,45
+    Drone,2027-01-07T18:00:22Z,120,30
+    """
+  expect report_on(file, 40.0, 5) == """
+    Drone (line 1)
+      alt-az 7.500 over
+        2027-01-07T18:00:00Z to 2027-01-07T18:00:06Z
+        2027-01-07T18:00:20Z to 2027-01-07T18:00:22Z
+      equatorial 5.612 over
+        2027-01-07T18:00:03Z to 2027-01-07T18:00:06Z
+        2027-01-07T18:00:20Z to 2027-01-07T18:00:22Z
+      x-y 7.994 over
+        2027-01-07T18:00:00Z to 2027-01-07T18:00:06Z
+        2027-01-07T18:00:20Z to 2027-01-07T18:00:22Z
+    alt-az keeps up with 0 of 1
+    equatorial keeps up with 0 of 1
+    x-y keeps up with 0 of 1
+
+    """
+}
+
+test "a southern site, with comments, carriage returns and a repeated name" {
+  file = """
+    # name,time,azimuth,elevation\r
+    Sat 7, 2027-01-07T23:59:30.5Z, 150, 30\r
+    # near the south pole\r
+    Sat 7, 2027-01-08T00:00:00Z, 178, 36\r
+    Sat 7, 2027-01-08T00:00:30Z, 210, 33\r
+    \r
+    Sat 7,2027-01-07T22:20:00Z,360,45\r
+    Sat 7,2027-01-07T22:20:40Z,45,50
+    """
+  expect report_on(file, -33.9, 3) == """
+    Sat 7 (line 2)
+      alt-az 1.090 ok
+      equatorial 23.320 over
+        2027-01-07T23:59:55Z to 2027-01-08T00:00:09Z
+      x-y 1.497 ok
+    Sat 7 (line 7)
+      alt-az 1.192 ok
+      equatorial 0.696 ok
+      x-y 0.965 ok
+    alt-az keeps up with 2 of 2
+    equatorial keeps up with 1 of 2
+    x-y keeps up with 2 of 2
+
+    """
+}
+
+test "the totals end the report even if no pass rises" {
+  file = "Low,2027-01-07T18:00:00Z,0,-1\nLow,2027-01-07T18:00:01Z,90,-1"
+  expect report_on(file, 40.0, 5) == """
+    Low (line 1)
+      never rises
+    alt-az keeps up with 0 of 0
+    equatorial keeps up with 0 of 0
+    x-y keeps up with 0 of 0
+
+    """
+}
