@@ -1,21 +1,26 @@
-// Reads the command line, and saves one picture for each kind of mount.
+// Reads the command line, saves one picture for each kind of mount, and reports on any real passes.
 import cli
 import io
 import ./color_bar { ColorBar, Speed }
 import ./dome { Dome }
 import ./map_files
 import ./mount { Kind, Latitude, Mount }
+import ./pass { Pass }
+import ./pass_file
 import ./picture
+import ./report
 import ./sky_map { SkyMap }
 
 // Draws the peak axis speed that a pass through each point of the sky needs from three mounts, and
-// saves alt-az.ppm, equatorial.ppm and x-y.ppm in FOLDER.
+// saves alt-az.ppm, equatorial.ppm and x-y.ppm in FOLDER. With --passes, it then prints which real
+// passes each mount fails, and when.
 data Options {
   folder: cli.File,
   speed: Speed,          // how fast the pass crosses the sky, in degrees per second
   limit: Speed,          // the motors' top speed, in degrees per second
   latitude: Latitude,    // the site's latitude in degrees, negative in the south
   radius: Radius = 300,  // the dome's radius in pixels
+  passes: cli.File?,     // real passes to judge, in lines of NAME,TIME,AZIMUTH,ELEVATION
 }
 
 Options is cli.Cli {
@@ -23,7 +28,8 @@ Options is cli.Cli {
   speed as "--speed RATE",
   limit as "--limit RATE",
   latitude as "--latitude DEGREES",
-  radius as "--radius PIXELS"
+  radius as "--radius PIXELS",
+  passes as "--passes FILE"
 }
 
 type Radius = Int where picture.min_radius <= it <= dome.max_radius
@@ -52,8 +58,21 @@ fn save_maps(options: Options, folder: Path) {
   })
 }
 
+fn read_passes(file: cli.File?) -> List<Pass>? { pass_file.parse(io.read((try file).path())) }
+
+fn run(options: Options) -> u8 {
+  passes = read_passes(options.passes) catch e { return io.report(2, "keyhole: {e}") }
+  save_maps(options, options.folder.path()) catch e { return io.report(1, "keyhole: {e}") }
+  if passes is some(given) {
+    io.write_stdout(report.write(given, options.latitude, options.limit)) catch e {
+      return io.report(1, "keyhole: {e}")
+    }
+  }
+
+  0
+}
+
 fn main() -> u8 {
   options = cli.read<Options>("keyhole") catch e { return cli.report(e) }
-  save_maps(options, options.folder.path()) catch e { return io.report(1, "keyhole: {e}") }
-  0
+  run(options)
 }

@@ -101,3 +101,80 @@ test "a disk that fills up partway leaves all three old maps" with scenarios {
     expect saved_maps() == old_maps
   })
 }
+
+const judging = "maps --speed 1 --limit 5 --latitude 40 --radius 150 --passes passes.csv"
+const one_pass = "ISS,2027-01-07T18:00:00Z,274,60\nISS,2027-01-07T18:01:00Z,86,60\n"
+
+const one_report = """
+  ISS (line 1)
+    alt-az 24.783 over
+      2027-01-07T18:00:25Z to 2027-01-07T18:00:35Z
+    equatorial 1.349 ok
+    x-y 0.998 ok
+  alt-az keeps up with 0 of 1
+  equatorial keeps up with 1 of 1
+  x-y keeps up with 1 of 1
+
+  """
+
+test "--passes prints a report, whatever the speed and radius, and changes no map" with scenarios {
+  set_time_limit(120s)
+  with_tool(() => {
+    options = "maps --speed 0.004 --limit 5 --latitude 40 --radius 151"
+    write_file("passes.csv", one_pass)
+    expect run_command("{options} --passes passes.csv") == CommandResult { stdout: one_report }
+    with_passes = saved_maps()
+    expect run_command(options) == CommandResult {}
+    expect saved_maps() == with_passes
+  })
+}
+
+test "a file of passes that's refused prints nothing, and touches no map" with scenarios {
+  (file, message) = each(
+    ("# Nothing\n", "the file has no pass"),
+    (
+      """
+        A,2027-01-07T18:00:00Z,10,10
+        A,2027-01-07T18:00:10Z,20,20
+        A,2027-01-07T18:00:10Z,30,30
+        A,2027-01-07T18:00:20Z,40,91
+        """,
+      "line 3: the time has to be later than the one before it",
+    ),
+    (
+      """
+        A,2027-01-07T18:00:00Z,10,10
+        A,2027-01-07T18:00:10Z,20,20
+
+        A,2027-01-07T18:00:20Z,30,30
+        B,2027-01-07T18:00:30Z,40,40
+        B,2027-01-07T18:00:40Z,50,50
+        """,
+      "line 4: a pass needs at least two lines",
+    ),
+  )
+  with_tool(() => {
+    write_file("maps/alt-az.ppm", "an old map")
+    old_maps = saved_maps()
+    write_file("passes.csv", file)
+    expect run_command(judging) == CommandResult { exit_code: 2, stderr: "keyhole: {message}\n" }
+    expect saved_maps() == old_maps
+  })
+}
+
+test "a file of passes that can't be read is reported" with scenarios {
+  with_tool(() => {
+    expect run_command(judging)
+      == CommandResult { exit_code: 2, stderr: "keyhole: \"passes.csv\": no such file or folder\n" }
+    expect saved_maps().all(map => map is none)
+  })
+}
+
+test "no report is printed if the maps can't be saved" with scenarios {
+  with_tool(() => {
+    write_file("passes.csv", one_pass)
+    write_file("maps", "a file")
+    expect run_command(judging)
+      == CommandResult { exit_code: 1, stderr: "keyhole: \"maps\": it isn't a folder\n" }
+  })
+}

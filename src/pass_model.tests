@@ -120,6 +120,7 @@ pub fn judge(lines: [Line], kind: Kind, latitude: F64, limit: Int) -> Outcome? {
       (from, to) = over_between(moments[next - 1], moments[next], time => {
         (leg.rate(time) * 1000.0).round() >= F64(limit)
       }) else continue
+
       start = ((F64(leg.from.ms) + 1000.0 * from) / 1000.0).floor().to_int_clamped()
       end = ((F64(leg.from.ms) + 1000.0 * to) / 1000.0).ceil().to_int_clamped()
       if stretches.last() is some(last) and start <= last.1 {
