@@ -61,6 +61,16 @@ fn save_maps(options: Options, folder: Path) {
 fn read_passes(file: cli.File?) -> List<Pass>? { pass_file.parse(io.read((try file).path())) }
 
 fn run(options: Options) -> u8 {
+  // No map is touched until any passes are accepted, and no report comes before the maps.
+  claim before save_maps(given, _) {
+    identical(given, options) and (options.passes is none or pass_file.parse returned _)
+  }
+
+  claim before io.write_stdout(_) { save_maps returned _ }
+  claim if result == 0 { save_maps returned _ and io.write_stdout never failed }
+  claim never uses files except [files.read, save_maps]
+  claim never uses Stdout except [io.write_stdout]
+
   passes = read_passes(options.passes) catch e { return io.report(2, "keyhole: {e}") }
   save_maps(options, options.folder.path()) catch e { return io.report(1, "keyhole: {e}") }
   if passes is some(given) {

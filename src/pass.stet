@@ -6,17 +6,15 @@ import ./dome { Elevation }
 // Degrees from north, through east.
 pub type Azimuth = F64 where 0.0 <= it <= 360.0
 
-// The most, in radians, that floats can put an angle between two directions off by. Input in round
-// numbers often lands exactly on a threshold, and this keeps it from falling on either side by
-// luck.
+// How far, in radians, floats can put an angle off. Input in round numbers often lands exactly on a
+// threshold, and allowing for this keeps it from falling on either side by luck.
 pub const rounding_error = 4e-15
 
 // `direction` is a unit vector in the sky frame, where x is east, y is north and z is up.
 pub data Point { time: Moment, direction: Vec3<F64> }
 
 pub fn Point.new(time: Moment, azimuth: Azimuth, elevation: Elevation) -> Point {
-  // These are exact at each quarter turn, so the zenith is one point, and the horizon has no
-  // height.
+  // These are exact at quarter turns, so the zenith is one point, and the horizon has no height.
   bearing = space.direction_from_degrees(90.0 - azimuth)
   slope = space.direction_from_degrees(F64(elevation))
   Point { time, direction: Vec3.of(bearing * slope.x, slope.y) }

@@ -28,6 +28,10 @@ pub Refusal is Shown {
 
 // Returns the passes in the file's order, or fails with its first fault.
 pub fn parse(contents: [u8]) -> List<Pass> {
+  claim if succeeds {
+    result.size > 0 and every found in result { found.points.size >= 2 and found.is_in_sequence() }
+  }
+
   var reader = Reader {}, number = 0
   for line in (contents.strip_prefix("\u{feff}") else contents).split('\n') {
     number += 1
@@ -41,6 +45,8 @@ pub fn parse(contents: [u8]) -> List<Pass> {
 }
 
 type Reader { passes: List<Pass> = [], open: Pass? = none }
+  claim every done in @passes { done.points.size >= 2 and done.is_in_sequence() }
+  claim if @open is some(open) { open.points.size >= 1 and open.is_in_sequence() }
 
 fn Reader.add(edit self, number: Int, line: [u8]) {
   text = line.utf8() else fail Refusal.bad_line(number, :not_utf8)

@@ -1,10 +1,10 @@
 // The text that says which passes each mount keeps up with.
-import ./color_bar { Rate }
+import ./color_bar { Speed }
 import ./mount { Kind, Latitude, Mount }
 import ./pass { Pass }
 import ./verdict { Verdict }
 
-pub fn write(passes: [Pass], latitude: Latitude, limit: Rate) -> Text {
+pub fn write(passes: [Pass], latitude: Latitude, limit: Speed) -> Text {
   mounts = Kind.all.map(kind => Mount(kind, latitude))
   var text = "", risen = 0, kept_up = List.filled(mounts.size, 0)
   for track in passes {

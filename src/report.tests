@@ -1,6 +1,6 @@
 import ./pass_file
 
-fn report_on(file: Str, latitude: Latitude, limit: Rate) -> Text {
+fn report_on(file: Str, latitude: Latitude, limit: Speed) -> Text {
   write(pass_file.parse(file), latitude, limit)
 }
 

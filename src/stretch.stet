@@ -16,9 +16,21 @@ pub spec fn are_apart(stretches: [Stretch]) -> Bool {
 
 // Puts stretches in time order, and joins those that touch or overlap.
 pub fn join(take stretches: List<Stretch>) -> List<Stretch> {
+  claim are_apart(result)
+  claim result.is_empty() == (old stretches).is_empty()
+
+  // No time is lost, and no second is added.
+  claim every given in old stretches { is_covered(result, given.start, given.end) }
+  claim every second: Int {
+    if is_covered(result, second, second + 1) { is_covered(old stretches, second, second + 1) }
+  }
+
   stretches.sort_by_int(stretch => stretch.start)
   var joined = List<Stretch>()
-  for next in stretches {
+  for at, next in stretches {
+    invariant every done in stretches[..at] { is_covered(joined, done.start, done.end) }
+    invariant if joined.last() is some(last) { at > 0 and last.start <= stretches[at - 1].start }
+
     if joined.last() is some(last) and next.start <= last.end {
       joined[joined.size - 1] = Stretch { start: last.start, end: max(last.end, next.end) }
     } else {

@@ -4,7 +4,7 @@
 // target only nears a keyhole or only leaves it. There, each axis's rate only rises or only falls,
 // so it peaks at one end, and crosses the limit at most once.
 import ./arc { Arc, Part }
-import ./color_bar { Demand, Rate }
+import ./color_bar { Demand, Rate, Speed }
 import ./mount { Axis, Mount }
 import ./pass { Pass }
 import ./stretch { Stretch }
@@ -14,21 +14,41 @@ pub data Verdict { peak: Demand, stretches: List<Stretch> }
 
 pub fn Verdict.keeps_up(self) -> Bool { @stretches.is_empty() }
 
-pub fn judge(track: Pass, mount: Mount, limit: Rate) -> Verdict {
+pub fn judge(track: Pass, mount: Mount, limit: Speed) -> Verdict {
+  claim result.keeps_up() == (result.peak is :finite(rate) and rate < limit)
+  claim stretch.are_apart(result.stretches)
+
+  // Nothing that's found in a piece is lost.
+  claim every Drive.judge(_, _) returned found { found.is_within(result.peak, result.stretches) }
+
   var peak: Demand = :finite(0), stretches = List<Stretch>()
   for at in 1..track.points.size {
+    invariant every Drive.judge(_, _) returned found { found.is_within(peak, stretches) }
+
     path = Arc(track.points[at - 1], track.points[at])
     visible = path.visible_part() else continue
     for piece in path.split_around(visible, mount.fixed_axis()) {
+      invariant every Drive.judge(_, _) returned found { found.is_within(peak, stretches) }
+
       for axis in Axis.all {
-        (most, over) = Drive { mount, axis, path, limit }.judge(piece)
-        peak = higher(peak, most)
-        if over is some(found) { stretches.push(found) }
+        invariant every Drive.judge(_, _) returned found { found.is_within(peak, stretches) }
+
+        found = Drive { mount, axis, path, limit }.judge(piece)
+        peak = higher(peak, found.peak)
+        if found.over is some(over) { stretches.push(over) }
       }
     }
   }
 
   Verdict { peak, stretches: stretch.join(stretches) }
+}
+
+// The most that one piece needs from one axis, and the stretch of it that's over, if any is.
+data Finding { peak: Demand, over: Stretch? }
+
+spec fn Finding.is_within(self, peak: Demand, stretches: [Stretch]) -> Bool {
+  (if peak is :finite(most) { @peak is :finite(rate) and rate <= most } else { true })
+    and if @over is some(over) { stretch.is_covered(stretches, over.start, over.end) } else { true }
 }
 
 fn is_over(demand: Demand, limit: Rate) -> Bool {
@@ -40,7 +60,7 @@ fn higher(first: Demand, second: Demand) -> Demand {
 }
 
 // One axis of a mount, as it follows one arc.
-data Drive { mount: Mount, axis: Axis, path: Arc, limit: Rate }
+data Drive { mount: Mount, axis: Axis, path: Arc, limit: Speed }
 
 fn Drive.demand(self, elapsed: F64) -> Demand {
   gain = @mount.gain(@axis, @path.motion(elapsed)) else return :unbounded
@@ -49,8 +69,9 @@ fn Drive.demand(self, elapsed: F64) -> Demand {
   :finite(Rate.units(thousandths))
 }
 
-// Returns a piece's peak, and the stretch of it that's over, if any is.
-fn Drive.judge(self, piece: Part) -> (Demand, Stretch?) {
+fn Drive.judge(self, piece: Part) -> Finding {
+  claim (result.over is none) == (result.peak is :finite(rate) and rate < @limit)
+
   (first, last) = (@demand(piece.from), @demand(piece.to))
   whole = @path.whole_seconds(piece)
   over: Stretch? = match (is_over(first, @limit), is_over(last, @limit)) {
@@ -63,7 +84,7 @@ fn Drive.judge(self, piece: Part) -> (Demand, Stretch?) {
     (false, false) => none
   }
 
-  (higher(first, last), over)
+  Finding { peak: higher(first, last), over }
 }
 
 // Returns the first whole second that isn't over, going from a piece's end that's over toward the

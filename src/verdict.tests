@@ -5,7 +5,7 @@ import ./pass { Azimuth, Point }
 import ./pass_model { Line }
 
 // Judges points that are given as (second, azimuth, elevation), at latitude 40.
-fn outcome(kind: Kind, limit: Rate, lines: [(Int, F64, F64)]) -> Text {
+fn outcome(kind: Kind, limit: Speed, lines: [(Int, F64, F64)]) -> Text {
   points =
     lines.map(((second, az, el)) => Point(Moment.from_seconds(second), Azimuth(az), Elevation(el)))
   track = Pass { name: "A", line: 1, points }
@@ -95,7 +95,7 @@ test "a verdict agrees with the slow model" (seed: u64, kind: Kind) {
   expected = pass_model.judge(lines, kind, latitude, limit)
   expect track.rises() == (expected is not none)
   if expected is some(model) {
-    actual = judge(track, Mount(kind, latitude), Rate.units(limit))
+    actual = judge(track, Mount(kind, latitude), Speed(Rate.units(limit)))
     expect actual.stretches.map(over => (over.start, over.end)) == model.stretches
     match actual.peak {
       :finite(rate) => expect F64(rate.units).is_near(1000.0 * model.peak, 0.5 + 1e-6 * model.peak)
