@@ -56,7 +56,11 @@ pub fn Arc.visible_part(self) -> Part? {
   match (first >= 0.0, last >= 0.0) {
     (true, true) => Part { from: 0.0, to: @duration() }
     (true, false) => Part { from: 0.0, to: @time_to_horizon(first, -last) }
-    (false, true) => Part { from: @duration() - @time_to_horizon(last, -first), to: @duration() }
+    (false, true) => {
+      // A target that ends above the horizon rose earlier, even if a subtraction can't show it.
+      latest = if last > 0.0 { @duration().nextafter(0.0) } else { @duration() }
+      Part { from: min(@duration() - @time_to_horizon(last, -first), latest), to: @duration() }
+    }
     (false, false) => none
   }
 }

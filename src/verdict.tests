@@ -39,12 +39,40 @@ test "where a pass meets the horizon, the rate of the arc that's below it counts
   expect outcome(:alt_az, 5, [(0, 90.0, 10.0), (10, 90.0, -0.01), (11, 90.0, -10.0)]) == "1.001 []"
 }
 
+// However briefly it's up, it rose in the second before the line's own.
+expect outcome(:alt_az, 5, [(0, 90.0, -10.0), (1, 90.0, 1e-20)]) == "10.000 [(0, 1)]"
+
 test "a rate that's halfway between two thousandths rounds up" {
   kind = each(Kind.alt_az, :x_y)
   for degrees in 1..60 {
     start = F64(degrees)
     expect outcome(kind, 2, [(0, 90.0, start), (10, 90.0, start + 19.995)]) == "2.000 [(0, 10)]"
     expect outcome(kind, 2, [(0, 90.0, start), (10, 90.0, start + 19.994999)]) == "1.999 []"
+  }
+}
+
+// Round numbers land on ties: the horizon, a keyhole, a quarter turn, or a point that's repeated.
+test "an arc between round numbers gets the same verdict when it's flown backward" {
+  mount = Mount(each(Kind.all), each(0.0, 40.0, -90.0))
+  (seconds, limit) = each((1, Speed(100)), (180, Speed(1)), (315_000_000_000, Speed(0.001)))
+  var places = List<(Azimuth, Elevation)>()
+  for azimuth in [0.0, 10.0, 90.0, 180.0, 270.0, 360.0] {
+    for elevation in [-90.0, -40.0, -10.0, 0.0, 1e-160, 10.0, 40.0, 90.0] {
+      places.push((Azimuth(azimuth), Elevation(elevation)))
+    }
+  }
+
+  (first, last) = (Moment.epoch(), Moment.from_seconds(seconds))
+  for a in places {
+    for b in places {
+      forward = Pass { name: "A", line: 1, points: [Point(first, a.0, a.1), Point(last, b.0, b.1)] }
+      if forward.points[0].is_opposite(forward.points[1]) { continue }
+      backward = Pass { ..forward, points: [Point(first, b.0, b.1), Point(last, a.0, a.1)] }
+      (there, back) = (judge(forward, mount, limit), judge(backward, mount, limit))
+      mirrored =
+        back.stretches.map(over => Stretch { start: seconds - over.end, end: seconds - over.start })
+      expect (a, b, there.peak, there.stretches) == (a, b, back.peak, mirrored.reversed())
+    }
   }
 }
 
