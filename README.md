@@ -2,6 +2,7 @@
 
 Shows where on the sky a telescope mount falls behind a fast pass. It draws the peak axis speed that
 a straight pass through each point needs from an altitude-azimuth, an equatorial and an X-Y mount.
+Given real passes, it also says which ones each mount fails, and when.
 
     stet release -o out/keyhole
     out/keyhole maps --speed 1 --limit 5 --latitude 40
@@ -15,13 +16,16 @@ The old ones stay until all three new ones are written, so the disk needs room f
 | `--limit RATE` | The motors' top speed, likewise |
 | `--latitude DEGREES` | The site's latitude, negative in the south |
 | `--radius PIXELS` | Optional. The dome's radius, from 150 to 2000, and 300 by default |
+| `--passes FILE` | Optional. Real passes to judge, in a report that's printed once the maps are saved |
 
-It exits with 2 for a bad option, and with 1 if a map can't be saved.
+It exits with 2 for a bad option, or a file of passes that can't be read, has no pass or has a bad
+line. Then no map is touched. It exits with 1 if a map can't be saved or the report can't be printed.
 
 ## Reading a map
 You're looking straight up, so north is at the top and **east is on the left**. Elevation falls
 evenly from the middle to the rim, and the ruler gives it along the line from N to S. Each pixel
-shows the busier axis, for the worst heading through its center.
+shows the busier axis, for the worst heading through its center. The X-Y mount's fixed axis lies
+north to south.
 
 - **Blue to yellow:** the mount keeps up. The bands run from the pass's speed to the limit, each a
   fixed multiple of the last, and they're the same on all three maps.
@@ -29,10 +33,43 @@ shows the busier axis, for the worst heading through its center.
 - **White:** unreachable. This one pixel holds a keyhole, where the rate has no bound: the zenith,
   the celestial pole, or the north and south points of the horizon for the X-Y mount.
 
+## Judging real passes
+The maps assume one speed and the worst heading. The report uses each pass's own, so `--speed` and
+`--radius` don't affect it. Each line of the file is `NAME,TIME,AZIMUTH,ELEVATION`:
+
+    ISS,2027-01-07T18:00:00Z,274,60
+    ISS,2027-01-07T18:01:00Z,86,60
+
+The time is UTC, with up to three decimals on the seconds. Azimuth is 0 to 360 degrees, from north
+through east, and elevation is -90 to 90. A blank line or a change of name begins a new pass. Spaces
+around fields, and lines that begin with `#`, are ignored. A pass needs at least two lines, each
+later than the one before it and not within 0.0005° of opposite it. The first bad line is named.
+
+Between two lines, the target moves steadily along the shorter great-circle arc. With `--limit 5` and
+`--latitude 40`, the lines above give:
+
+    ISS (line 1)
+      alt-az 24.783 over
+        2027-01-07T18:00:25Z to 2027-01-07T18:00:35Z
+      equatorial 1.349 ok
+      x-y 0.998 ok
+    alt-az keeps up with 0 of 1
+    equatorial keeps up with 1 of 1
+    x-y keeps up with 1 of 1
+
+Each mount has the peak rate of its busier axis, or `unreachable` if the target comes nearer than
+0.0005° to a keyhole. Under it is each stretch that's *over*: unreachable, or at or above the limit.
+Stretches are rounded outward to whole seconds, and joined if they then touch. Only moments at or
+above the horizon count, and a pass with none `never rises` and is left out of the totals.
+
+**A mount still has to catch up after a stretch ends.** A stretch is when the target outruns the
+motors. By its end the mount is behind, perhaps by half a turn, and the report doesn't say how long
+it takes to get back on target.
+
 ## What's proved, and what's tested
 The proofs hold for calls that return. They say what's in a picture once it's drawn, and don't rule
-out a panic while it's being drawn or while a pixel's rate is worked out. That the program finishes
-is only tested.
+out a panic while it's being drawn, while a pixel's rate is worked out or while a pass is judged.
+That the program finishes is only tested.
 
 Proved, for every picture that's drawn:
 - Every pixel whose center is within the dome's circle has the color of the rate that was worked out
@@ -56,6 +93,15 @@ Proved, of the order of the steps that save the maps. What a step does to its fi
   before a new one is put in place.
 - Saving succeeds only if all three were put in place, and no write, removal or rename failed.
 
+Proved, of real passes. Each arc is cut into pieces, and finding those, with the peak and the stretch
+of each, is only tested. So is printing a verdict.
+- A mount keeps up with a pass, and has no stretch, exactly when its peak is a rate below the limit.
+- No piece's peak is above the pass's, and every piece's stretch is inside one of the pass's.
+- A mount's stretches are in time order, and no two touch. Joining them adds no second.
+- An accepted file has a pass, and every pass has two points or more, at times that rise.
+- Maps are saved only once the file of passes has been accepted, and the report is printed only once
+  they're saved.
+
 Checked at run time, where a failure would be a panic:
 - No rate comes out unbounded outside a keyhole's pixel.
 - Drawing stays inside the image, and uses only characters that the font has.
@@ -71,3 +117,10 @@ Only tested:
 - The PPM's header, reading the options, the exit codes, and that each map goes in its mount's file.
 - That a full disk or a read-only map leaves the old maps whole, and that a folder holds the maps of
   just one run after a kill, a power cut, a disk error or two runs at once.
+- That every moment that's over is inside a stretch, and that none needs more than the peak. Verdicts
+  are compared with a slow model, on random passes that graze the keyholes, and exact ties have cases
+  of their own. The geometry is in floats, so a peak of millions of degrees per second may be off in
+  its last digits.
+- The form of a file of passes, which fault is named, and the report's text and totals.
+- That the maps are byte for byte the same with `--passes`, and that 200,000 lines take a few seconds
+  at most.
