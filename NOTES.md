@@ -1,16 +1,13 @@
 # Notes
 
 ## Open questions about the spec
-- **Can a line of passes fall in a leap second?** The ticket says only that times are UTC. Every day
-  is taken to have 86,400 seconds, so `23:59:60` is refused, and an arc across a leap second is
-  taken to be a second shorter than it is.
-- **Which fault is first, when a pass of one line is followed by a bad line?** It's the pass's, if
-  the bad line has four fields and another name. Otherwise the bad line may have been meant as the
-  pass's second, so it's the one that's named.
+- **Should a dot cover the zenith of the altitude-azimuth map?** The ticket for `--plot` makes no
+  exception, but SPEC.md and rule 4 say that this pixel is drawn as unreachable. So it stays white,
+  and the rest of the dot is pink. No rule protects the other maps' keyholes, so a dot covers those.
 
 ## Rules that must always hold
 1. A pixel is sky exactly when its center lies within the dome's circle. Outside it, only the
-   legend's swatches have a rate's color.
+   legend's swatches have a rate's color or a dot's.
 2. A faster rate never falls in a lower band.
 3. Every rate at or above the motor limit gets the limit color, and no slower rate does.
 4. The zenith of the altitude-azimuth map is drawn as unreachable, and never as a finite rate.
@@ -24,9 +21,11 @@
     is inside a printed stretch.
 11. No moment needs more than the printed peak, and a mount is `ok` exactly when that peak is a rate
     below the limit.
-12. The maps are the same with or without `--passes`.
+12. Without `--plot`, the maps are the same with or without `--passes`, and have no pink.
 13. A file of passes that's refused leaves the maps untouched. A report is printed only once the
     maps are saved.
+14. The report is the same with or without `--plot`.
+15. A pixel of the dome that's in no dot keeps its color.
 
 ## Other rules
 - A celestial pole that's below the horizon is drawn as a keyhole if it's still within the horizon's
@@ -49,6 +48,10 @@
 - In a file of passes, tabs count as spaces, and a line of nothing else is blank. A `#` begins a
   comment only as a line's first character, and a byte-order mark at the top is ignored.
 - A line that isn't a comment has to be UTF-8. A name is printed just as it's given.
+- Every day has 86,400 seconds, so `23:59:60` is refused, and an arc across a leap second is taken
+  to be a second shorter than it is.
+- When a pass of one line is followed by a bad line, the pass is named if that line has four fields
+  and another name. Otherwise the bad line is, since it may have been meant as the pass's second.
 - An angle may have a sign or an exponent, as `--latitude` may.
 - A pass that only touches the horizon has risen, for that one moment. If it's over then, and that's
   on a whole second, the stretch ends when it starts.
@@ -56,3 +59,7 @@
   thousandths rounds up, a moment that's 0.0005° from a keyhole is reachable, a point that's 0.0005°
   from opposite is refused, and a target that rises or sets on a whole second gains no extra one.
 - A stretch that ends in the last second of the year 9999 is rounded up to `10000-01-01T00:00:00Z`.
+- The pixel that's nearest to a line's azimuth and elevation is measured on the picture, and not as
+  an angle on the sky. At the horizon it may be just outside the circle, and the dot is still
+  centered on it.
+- A dot hides the rates under it, even those at or above the limit.
