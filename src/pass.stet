@@ -10,14 +10,15 @@ pub type Azimuth = F64 where 0.0 <= it <= 360.0
 // threshold, and allowing for this keeps it from falling on either side by luck.
 pub const rounding_error = 4e-15
 
-// `direction` is a unit vector in the sky frame, where x is east, y is north and z is up.
-pub data Point { time: Moment, direction: Vec3<F64> }
+// `direction` is the two angles as a unit vector in the sky frame, where x is east, y is north and
+// z is up.
+pub data Point { time: Moment, azimuth: Azimuth, elevation: Elevation, direction: Vec3<F64> }
 
 pub fn Point.new(time: Moment, azimuth: Azimuth, elevation: Elevation) -> Point {
   // These are exact at quarter turns, so the zenith is one point, and the horizon has no height.
   bearing = space.direction_from_degrees(90.0 - azimuth)
   slope = space.direction_from_degrees(F64(elevation))
-  Point { time, direction: Vec3.of(bearing * slope.x, slope.y) }
+  Point { time, azimuth, elevation, direction: Vec3.of(bearing * slope.x, slope.y) }
 }
 
 // Reports whether two points are so nearly opposite that neither arc between them is the shorter.

@@ -10,11 +10,12 @@ fn outline(contents: [u8]) -> Text {
 
 fn moment(text: Str) -> Moment { time.parse(text) else panic("that's a time") }
 
-test "a line gives a time and a direction" {
+test "a line gives a time, two angles and their direction" {
   passes = parse("ISS,2027-01-07T18:00:00Z,270,0\nISS,2027-01-07T18:00:00.25Z,360.0,-9e1")
   points = passes[0].points
   expect points.map(point => point.time)
     == [moment("2027-01-07T18:00:00Z"), moment("2027-01-07T18:00:00.250Z")]
+  expect points.map(point => (point.azimuth, point.elevation)) == [(270.0, 0.0), (360.0, -90.0)]
   expect points.map(point => (point.direction.x, point.direction.y, point.direction.z))
     == [(-1.0, 0.0, 0.0), (0.0, 0.0, -1.0)]
 }
