@@ -31,6 +31,7 @@ pub const ramp: List<Color> = List.filled_by(band_count, ramp_color)
 
 pub const limit = Color.of(srgb(0xd7263d))
 pub const unreachable = Color.of(shading.white)
+pub const pass_point = Color.of(srgb(0xff78ff))
 pub const background = Color.of(srgb(0x0d1017))
 pub const ink = Color.of(srgb(0xd5dae3))
 pub const faint_ink = Color.of(srgb(0x7d8696))

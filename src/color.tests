@@ -1,4 +1,5 @@
 expect limit == Color { red: 0xd7, green: 0x26, blue: 0x3d }
+expect pass_point == Color { red: 255, green: 120, blue: 255 }
 expect ramp[0] == Color { red: 0x1b, green: 0x2c, blue: 0x63 }
 expect ramp[band_count - 1] == Color { red: 0xf7, green: 0xe4, blue: 0x55 }
 

@@ -1,7 +1,40 @@
 // The dots that show where real passes run: one for each point that isn't below the horizon.
 import extra/space
+import ./canvas { Canvas }
+import ./color
 import ./dome { Dome, Offset, Pixel }
-import ./pass { Point }
+import ./pass { Pass, Point }
+import ./sky_map { SkyMap }
+
+// A dot reaches one pixel each way for every this many of the radius, rounded up.
+const radius_per_reach = 300
+
+// Paints the dots around a zenith at (zenith_x, zenith_y), and leaves every other pixel as it was.
+pub fn paint(edit image: Canvas, map: SkyMap, passes: [Pass], zenith_x: Int, zenith_y: Int) {
+  for track in passes {
+    for point in track.points {
+      if point.elevation >= 0.0 {
+        paint_dot(edit image, map, center_of(map.dome, point), zenith_x, zenith_y)
+      }
+    }
+  }
+}
+
+fn paint_dot(edit image: Canvas, map: SkyMap, center: Pixel, zenith_x: Int, zenith_y: Int) {
+  reach = map.dome.radius.ceil_div(radius_per_reach)
+  for up in center.up - reach..center.up + reach + 1 {
+    for right in center.right - reach..center.right + reach + 1 {
+      if may_cover(map, Pixel { right: Offset(right), up: Offset(up) }) {
+        image.set(zenith_x + right, zenith_y - up, color.pass_point)
+      }
+    }
+  }
+}
+
+// A dot is cut off at the circle, and the altitude-azimuth zenith is always drawn as unreachable.
+fn may_cover(map: SkyMap, pixel: Pixel) -> Bool {
+  map.dome.is_sky(pixel) and not (map.mount.kind is :alt_az and pixel == dome.zenith)
+}
 
 // Returns the pixel whose center is nearest to a point. At the horizon, that may be just outside
 // the circle.
