@@ -10,13 +10,14 @@ const swatch_width = 20
 const label_left = swatch_width + 6
 
 // What a row says that its color stands for.
-type Meaning = unreachable | limit_and_up(Rate) | between(Span)
+type Meaning = unreachable | limit_and_up(Rate) | between(Span) | pass_point
 
 fn Meaning.label(self) -> Text {
   match self {
     :unreachable => "UNREACHABLE"
     :limit_and_up(limit) => "{limit} LIMIT AND UP"
     :between(span) => "{span.slowest} TO {span.fastest}"
+    :pass_point => "PASS POINT"
   }
 }
 
@@ -25,6 +26,7 @@ spec fn Meaning.covers(self, demand: Demand) -> Bool {
     :unreachable => demand is :unbounded
     :limit_and_up(limit) => demand is :finite(rate) and rate >= limit
     :between(span) => demand is :finite(rate) and span.slowest <= rate <= span.fastest
+    :pass_point => false
   }
 }
 
@@ -39,7 +41,13 @@ pub spec fn Legend.explains(self, shade: Color, demand: Demand) -> Bool {
     and every row in @rows { (row.swatch == shade) == row.meaning.covers(demand) }
 }
 
-pub fn Legend.new(bar: ColorBar) -> Legend {
+// Reports whether the last row says that pink is a point of a pass.
+pub spec fn Legend.explains_dots(self) -> Bool {
+  @rows.last() is some(row) and row.swatch == color.pass_point and row.meaning is :pass_point
+}
+
+pub fn Legend.new(bar: ColorBar, has_dots: Bool = false) -> Legend {
+  claim result.explains_dots() == has_dots
   claim every demand: Demand {
     if bar.reaches_down_to(demand) { result.explains(bar.color(demand), demand) }
   }
@@ -68,6 +76,10 @@ pub fn Legend.new(bar: ColorBar) -> Legend {
 
     span = bar.span(band) else continue
     rows.push(Row { swatch: band_color(band), meaning: :between(span) })
+  }
+
+  if has_dots {
+    rows.push(Row { swatch: color.pass_point, meaning: :pass_point })
   }
 
   Legend { rows }

@@ -17,11 +17,17 @@ test "a band that no rate can fall in is left out" {
 }
 
 // Draws a legend, and reads it back from the pixels.
-fn as_printed(bar: ColorBar, dot: Int) -> List<Entry> {
-  legend = Legend(bar)
+fn as_printed(bar: ColorBar, dot: Int, has_dots: Bool = false) -> List<Entry> {
+  legend = Legend(bar, has_dots)
   var image = Canvas(Size(legend.width() * dot), Size(legend.height() * dot), color.background)
   legend.draw(edit image, Place { left: 0, top: 0, dot })
   read_legend(image, read_labels(image, dot))
+}
+
+test "the row for dots comes last, and changes no other" (speed: Speed, limit: Speed) {
+  bar = ColorBar(speed, limit)
+  expect as_printed(bar, 1, has_dots: true)
+    == as_printed(bar, 1) + [Entry { swatch: color.pass_point, text: "PASS POINT" }]
 }
 
 type Dot = Int where 1 <= it <= 3
