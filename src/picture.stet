@@ -5,6 +5,8 @@ import ./color_bar { Demand }
 import ./dome { Dome, Pixel }
 import ./font
 import ./legend { Legend, Place }
+import ./pass { Pass }
+import ./plot
 import ./scales { Scales }
 import ./sky_map { SkyMap }
 
@@ -32,16 +34,29 @@ spec fn Picture.is_in_circle(self, sky: Dome, x: Int, y: Int) -> Bool {
 
 spec fn Picture.has_key_beside(self, sky: Dome) -> Bool { @key_place.left > @zenith_x + sky.radius }
 
-pub fn draw(map: SkyMap) -> Picture {
+spec fn is_dotted(map: SkyMap, plotted: [Pass]?, pixel: Pixel) -> Bool {
+  plotted is some(passes) and plot.covers(map, passes, pixel.right, pixel.up)
+}
+
+// `plotted` is the passes to put dots on the sky for, if any.
+pub fn draw(map: SkyMap, plotted: [Pass]? = none) -> Picture {
   require map.dome.radius >= min_radius
   claim result.holds_whole(map.dome)
   claim every pixel: Pixel {
-    if map.dome.is_sky(pixel) { result.color_at(pixel) == map.bar.color(map.demand(pixel)) }
+    if map.dome.is_sky(pixel) {
+      result.color_at(pixel)
+        == if is_dotted(map, plotted, pixel) {
+          color.pass_point
+        } else {
+          map.bar.color(map.demand(pixel))
+        }
+    }
   }
 
   claim if map.mount.kind is :alt_az { result.color_at(dome.zenith) == color.unreachable }
 
-  // Apart from the legend's swatches, a pixel has a rate's color exactly when it's in the circle.
+  // Apart from the legend's swatches, a pixel has a rate's or a dot's color exactly when it's in
+  // the circle.
   claim result.has_key_beside(map.dome)
   claim result.image.every_pixel((x, y, shade) => {
     result.key.has_swatch_at(result.key_place, x, y)
@@ -50,32 +65,37 @@ pub fn draw(map: SkyMap) -> Picture {
 
   // The legend's swatches are in the picture, and its rows tell the truth about every sky pixel.
   claim result.key.is_shown_in(result.image, result.key_place)
+  claim result.key.explains_dots() == (plotted is not none)
   claim every pixel: Pixel {
     if map.dome.is_sky(pixel) and map.demand(pixel) returns demand {
-      result.key.explains(result.color_at(pixel), demand)
+      is_dotted(map, plotted, pixel) or result.key.explains(result.color_at(pixel), demand)
     }
   }
 
-  // The sky goes on last, so that nothing can hide a rate.
-  var picture = draw_frame(map)
+  // The sky goes on after the frame, so that nothing but a dot can hide a rate.
+  var picture = draw_frame(map, has_dots: plotted is not none)
   map.paint(edit picture.image, picture.zenith_x, picture.zenith_y)
+  if plotted is some(passes) {
+    plot.paint(edit picture.image, map, passes, picture.zenith_x, picture.zenith_y)
+  }
 
   picture
 }
 
 // Draws everything but the sky.
-fn draw_frame(map: SkyMap) -> Picture {
+fn draw_frame(map: SkyMap, has_dots: Bool) -> Picture {
   require map.dome.radius >= min_radius
   claim result.holds_whole(map.dome) and result.has_key_beside(map.dome)
   claim result.key.has_the_only_colors_in(result.image, result.key_place)
   claim result.key.is_shown_in(result.image, result.key_place)
+  claim result.key.explains_dots() == has_dots
   claim every demand: Demand {
     if map.bar.reaches_down_to(demand) { result.key.explains(map.bar.color(demand), demand) }
   }
 
   radius = map.dome.radius
   dot = radius / min_radius
-  key = Legend(map.bar)
+  key = Legend(map.bar, has_dots)
   caption = caption_for(map)
 
   reach = radius + scales.ring_width * dot

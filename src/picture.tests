@@ -1,7 +1,8 @@
 import ./color_bar { ColorBar, Speed }
-import ./dome { Offset, Radius }
+import ./dome { Elevation, Offset, Radius }
 import ./mount { Kind, Latitude, Mount }
-import ./reader { read_labels, read_legend }
+import ./pass { Azimuth, Point }
+import ./reader { Entry, read_labels, read_legend }
 
 fn map_of(
   kind: Kind,
@@ -92,4 +93,62 @@ test "no label is cut off, or runs into another or the sky" {
 
   // The title and caption, the ring, the ruler, and the legend with its twelve bands or none.
   expect labels.size == 2 + 12 + 14 + if speed == 0.001 { 15 } else { 3 }
+}
+
+fn pass_through(angles: [(Azimuth, Elevation)]) -> Pass {
+  points = angles.map(((azimuth, elevation)) => Point(Moment.epoch(), azimuth, elevation))
+  Pass { name: "A", line: 1, points }
+}
+
+test "the legend's row for dots fits, and is there even if no pass rises" {
+  radius: Radius = each(150, 299, 300)
+  map = map_of(:alt_az, -90.0, each(0.001, 5), 5, radius)
+  plain = draw(map).image
+  plain_labels = read_labels(plain, radius / min_radius)
+  plotted = draw(map, [pass_through([(100.0, -10.0), (120.0, -0.001)])]).image
+  labels = read_labels(plotted, radius / min_radius)
+
+  expect labels.size == plain_labels.size + 1
+  expect read_legend(plotted, labels)
+    == read_legend(plain, plain_labels) + [Entry { swatch: color.pass_point, text: "PASS POINT" }]
+}
+
+test "dots change only the sky near their points, and never the altitude-azimuth zenith" (
+  kind: Kind,
+  first: List<(Azimuth, Elevation)>,
+  second: List<(Azimuth, Elevation)>,
+) {
+  set_time_limit(120s)
+  map = map_of(kind, 40.0, 1, 5)
+  plain = draw(map)
+  plotted = draw(map, [pass_through(first), pass_through(second)])
+
+  // A pixel is in a dot if it's within a pixel and a half of a point. A tie may go either way.
+  var may_be_pink = Set<(Int, Int)>(), must_be_pink = Set<(Int, Int)>()
+  for (azimuth, elevation) in (first + second).filter(angles => angles.1 >= 0.0) {
+    distance = 150.0 * (1.0 - elevation / 90.0)
+    x = F64(plain.zenith_x) - distance * azimuth.to_radians().sin()
+    y = F64(plain.zenith_y) - distance * azimuth.to_radians().cos()
+    for column in x.to_int_clamped() - 2..=x.to_int_clamped() + 2 {
+      for row in y.to_int_clamped() - 2..=y.to_int_clamped() + 2 {
+        gap = max((F64(column) - x).abs(), (F64(row) - y).abs())
+        if gap < 1.500001 { may_be_pink.add((column, row)) }
+        if gap < 1.499999 { must_be_pink.add((column, row)) }
+      }
+    }
+  }
+
+  for y, row in plain.image.rows {
+    for x, before in row[..plain.key_place.left] {
+      after = plotted.image.rows[y][x]
+      squared = (x - plain.zenith_x).pow(2) + (y - plain.zenith_y).pow(2)
+      if squared > 150 * 150 or (squared == 0 and kind is :alt_az) {
+        expect after == before
+      } else if after == color.pass_point {
+        expect may_be_pink.has((x, y))
+      } else {
+        expect after == before and not must_be_pink.has((x, y))
+      }
+    }
+  }
 }

@@ -9,6 +9,24 @@ import ./sky_map { SkyMap }
 // A dot reaches one pixel each way for every this many of the radius, rounded up.
 const radius_per_reach = 300
 
+// Reports whether a pixel has to be pink, given how far it is to the right of the zenith and above.
+pub spec fn covers(map: SkyMap, passes: [Pass], right: Int, up: Int) -> Bool {
+  any track in passes {
+    any point in track.points {
+      point.elevation >= 0.0 and is_in_dot(map, center_of(map.dome, point), right, up)
+    }
+  }
+}
+
+spec fn is_in_dot(map: SkyMap, center: Pixel, right: Int, up: Int) -> Bool {
+  radius = map.dome.radius
+  reach = (radius + 299) / 300
+  center.right - reach <= right <= center.right + reach
+    and center.up - reach <= up <= center.up + reach
+    and right * right + up * up <= radius * radius
+    and not (map.mount.kind is :alt_az and right == 0 and up == 0)
+}
+
 // Paints the dots around a zenith at (zenith_x, zenith_y), and leaves every other pixel as it was.
 pub fn paint(edit image: Canvas, map: SkyMap, passes: [Pass], zenith_x: Int, zenith_y: Int) {
   for track in passes {
