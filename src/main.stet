@@ -21,7 +21,8 @@ data Options {
   latitude: Latitude,    // the site's latitude in degrees, negative in the south
   radius: Radius = 300,  // the dome's radius in pixels
   passes: cli.File?,     // real passes to judge, in lines of NAME,TIME,AZIMUTH,ELEVATION
-}
+  plot: Bool,            // put a pink dot on the maps for each line of --passes that's up
+} where not plot or passes is not none, "--plot needs --passes"
 
 Options is cli.Cli {
   folder as "FOLDER",
@@ -34,13 +35,14 @@ Options is cli.Cli {
 
 type Radius = Int where picture.min_radius <= it <= dome.max_radius
 
-fn save_maps(options: Options, folder: Path) {
+fn save_maps(options: Options, folder: Path, plotted: [Pass]?) {
   // Every picture is drawn for what was asked, and no failure to save one is hidden.
-  claim before picture.draw(map) {
+  claim before picture.draw(map, drawn) {
     map.speed == options.speed
       and map.bar.limit == options.limit
       and map.dome.radius == options.radius
       and identical(map.mount.latitude, options.latitude)
+      and identical(drawn, plotted)
   }
 
   claim if succeeds { map_files.replace_all returned _ }
@@ -54,7 +56,7 @@ fn save_maps(options: Options, folder: Path) {
       bar: ColorBar(options.speed, options.limit),
     }
 
-    picture.draw(map).image.to_ppm()
+    picture.draw(map, plotted).image.to_ppm()
   })
 }
 
@@ -62,9 +64,12 @@ fn read_passes(file: cli.File?) -> List<Pass>? { pass_file.parse(io.read((try fi
 
 fn run(options: Options) -> u8 {
   // No map is touched until any passes are accepted, and no report comes before the maps.
-  claim before save_maps(given, _) {
+  claim before save_maps(given, _, _) {
     identical(given, options) and (options.passes is none or pass_file.parse returned _)
   }
+
+  // The maps have dots exactly when they're asked for.
+  claim before save_maps(_, _, plotted) { (plotted is not none) == options.plot }
 
   claim before io.write_stdout(_) { save_maps returned _ }
   claim if result == 0 { save_maps returned _ and io.write_stdout never failed }
@@ -72,7 +77,8 @@ fn run(options: Options) -> u8 {
   claim never uses Stdout except [io.write_stdout]
 
   passes = read_passes(options.passes) catch e { return io.report(2, "keyhole: {e}") }
-  save_maps(options, options.folder.path()) catch e { return io.report(1, "keyhole: {e}") }
+  plotted: [Pass]? = if options.plot and passes is some(given) { given } else { none }
+  save_maps(options, options.folder.path(), plotted) catch e { return io.report(1, "keyhole: {e}") }
   if passes is some(given) {
     io.write_stdout(report.write(given, options.latitude, options.limit)) catch e {
       return io.report(1, "keyhole: {e}")

@@ -37,6 +37,7 @@ test "a bad option is refused, and nothing is saved" with scenarios {
     ("--speed 1 --limit 5 --latitude 90.1", "--latitude: has to be from -90 to 90"),
     ("--speed 1 --limit 5 --latitude nan", "--latitude has to be a number, such as 0.5 or 1e-8"),
     ("--speed 1 --limit 5 --latitude 40 --radius 2001", "--radius must be 150 to 2000"),
+    ("--speed 1 --limit 5 --latitude 40 --plot", "--plot needs --passes"),
   )
   with_tool(() => {
     expect run_command("maps {options}")
@@ -176,5 +177,132 @@ test "no report is printed if the maps can't be saved" with scenarios {
     write_file("maps", "a file")
     expect run_command(judging)
       == CommandResult { exit_code: 1, stderr: "keyhole: \"maps\": it isn't a folder\n" }
+  })
+}
+
+const crossing = """
+  ISS,2027-01-07T18:00:00Z,90,45
+  ISS,2027-01-07T18:00:40Z,140,44
+  ISS,2027-01-07T18:01:20Z,180,30
+  """
+
+const crossing_report = """
+  ISS (line 1)
+    alt-az 1.295 ok
+    equatorial 0.749 ok
+    x-y 1.408 ok
+  alt-az keeps up with 1 of 1
+  equatorial keeps up with 1 of 1
+  x-y keeps up with 1 of 1
+
+  """
+
+// Counts the pink pixels of each saved map.
+fn pink_counts() -> List<Int> {
+  saved_maps().map(saved => {
+    ppm = saved else panic("it was saved")
+    header_end = ppm.find_bytes("\n255\n") else panic("it has a header")
+    ppm[header_end + 5..].chunks(3).filter(pixel => pixel == [255, 120, 255]).size
+  })
+}
+
+// A swatch is 20 by 17 of the font's dots, each of which is `dot` pixels wide.
+fn swatch_area(dot: Int) -> Int { 20 * 17 * dot * dot }
+
+test "--plot puts dots on all three maps, and doesn't change the report" with scenarios {
+  set_time_limit(120s)
+  with_tool(() => {
+    command = "maps --speed 1 --limit 5 --latitude 40 --passes passes.csv"
+    write_file("passes.csv", crossing)
+    expect run_command("{command} --plot") == CommandResult { stdout: crossing_report }
+    expect pink_counts() == [3 * 9 + swatch_area(2); 3]
+    expect run_command(command) == CommandResult { stdout: crossing_report }
+    expect pink_counts() == [0; 3]
+  })
+}
+
+test "--plot has a dot for each line that's up, in every pass" with scenarios {
+  set_time_limit(120s)
+  (options, file, printed, pink) = each(
+    (
+      "--latitude 40 --radius 150",
+      """
+        Rising,2027-01-07T19:00:00Z,265,-4
+        Rising,2027-01-07T19:00:30Z,270,0
+        Rising,2027-01-07T19:01:30Z,280,20
+        """,
+      """
+        Rising (line 1)
+          alt-az 0.335 ok
+          equatorial 0.338 ok
+          x-y 0.344 ok
+        alt-az keeps up with 1 of 1
+        equatorial keeps up with 1 of 1
+        x-y keeps up with 1 of 1
+
+        """,
+      4 + 9 + swatch_area(1),
+    ),
+    (
+      "--latitude 40 --radius 150",
+      """
+        Hidden,2027-01-07T20:00:00Z,100,-10
+        Hidden,2027-01-07T20:01:00Z,120,-0.001
+        """,
+      """
+        Hidden (line 1)
+          never rises
+        alt-az keeps up with 0 of 0
+        equatorial keeps up with 0 of 0
+        x-y keeps up with 0 of 0
+
+        """,
+      swatch_area(1),
+    ),
+    (
+      "--latitude -33.9 --radius 301",
+      """
+        Fast,2027-01-07T21:00:00Z,60,20
+        Fast,2027-01-07T21:00:05Z,60,50
+
+        Parked,2027-01-07T21:10:00Z,300,35
+        Parked,2027-01-07T21:20:00Z,300,35
+        """,
+      """
+        Fast (line 1)
+          alt-az 6.000 over
+            2027-01-07T21:00:00Z to 2027-01-07T21:00:05Z
+          equatorial 4.491 ok
+          x-y 6.668 over
+            2027-01-07T21:00:00Z to 2027-01-07T21:00:05Z
+        Parked (line 4)
+          alt-az 0.000 ok
+          equatorial 0.000 ok
+          x-y 0.000 ok
+        alt-az keeps up with 1 of 2
+        equatorial keeps up with 2 of 2
+        x-y keeps up with 1 of 2
+
+        """,
+      3 * 25 + swatch_area(2),
+    ),
+  )
+  with_tool(() => {
+    write_file("passes.csv", file)
+    expect run_command("maps --speed 1 --limit 5 {options} --passes passes.csv --plot")
+      == CommandResult { stdout: printed }
+    expect pink_counts() == [pink; 3]
+  })
+}
+
+test "--plot touches no map if the file of passes is refused" with scenarios {
+  with_tool(() => {
+    write_file("passes.csv", "ISS,2027-01-07T18:00:00Z,90,45\nISS,2027-01-07T18:00:40Z,140,91\n")
+    expect run_command("{judging} --plot") == CommandResult {
+      exit_code: 2,
+      stderr: "keyhole: line 2: the elevation has to be a number from -90 to 90\n",
+    }
+
+    expect saved_maps().all(map => map is none)
   })
 }
