@@ -11,10 +11,12 @@ const radius_per_reach = 300
 
 // Reports whether a pixel has to be pink, given how far it is to the right of the zenith and above.
 pub spec fn covers(map: SkyMap, passes: [Pass], right: Int, up: Int) -> Bool {
-  any track in passes {
-    any point in track.points {
-      point.elevation >= 0.0 and is_in_dot(map, center_of(map.dome, point), right, up)
-    }
+  any track in passes { is_in_dots(map, track.points, right, up) }
+}
+
+spec fn is_in_dots(map: SkyMap, points: [Point], right: Int, up: Int) -> Bool {
+  any point in points {
+    point.elevation >= 0.0 and is_in_dot(map, center_of(map.dome, point), right, up)
   }
 }
 
@@ -27,10 +29,34 @@ spec fn is_in_dot(map: SkyMap, center: Pixel, right: Int, up: Int) -> Bool {
     and not (map.mount.kind is :alt_az and right == 0 and up == 0)
 }
 
+// Reports whether `image` is `before` with just the chosen pixels made pink.
+spec fn is_pink_where(image: Canvas, before: Canvas, is_chosen: fn(Int, Int) -> Bool) -> Bool {
+  image.has_size_of(before)
+    and image.every_pixel(
+      (x, y, now) => now == if is_chosen(x, y) { color.pass_point } else { before.rows[y][x] }
+    )
+}
+
 // Paints the dots around a zenith at (zenith_x, zenith_y), and leaves every other pixel as it was.
 pub fn paint(edit image: Canvas, map: SkyMap, passes: [Pass], zenith_x: Int, zenith_y: Int) {
-  for track in passes {
-    for point in track.points {
+  claim is_pink_where(image, old image, (x, y) => covers(map, passes, x - zenith_x, zenith_y - y))
+
+  spec before = image
+  for done, track in passes {
+    invariant is_pink_where(
+      image,
+      before,
+      (x, y) => covers(map, passes[..done], x - zenith_x, zenith_y - y),
+    )
+
+    spec earlier = image
+    for at, point in track.points {
+      invariant is_pink_where(
+        image,
+        earlier,
+        (x, y) => is_in_dots(map, track.points[..at], x - zenith_x, zenith_y - y),
+      )
+
       if point.elevation >= 0.0 {
         paint_dot(edit image, map, center_of(map.dome, point), zenith_x, zenith_y)
       }
@@ -39,9 +65,31 @@ pub fn paint(edit image: Canvas, map: SkyMap, passes: [Pass], zenith_x: Int, zen
 }
 
 fn paint_dot(edit image: Canvas, map: SkyMap, center: Pixel, zenith_x: Int, zenith_y: Int) {
+  claim is_pink_where(
+    image,
+    old image,
+    (x, y) => is_in_dot(map, center, x - zenith_x, zenith_y - y),
+  )
+
   reach = map.dome.radius.ceil_div(radius_per_reach)
+  spec before = image
   for up in center.up - reach..center.up + reach + 1 {
+    invariant is_pink_where(
+      image,
+      before,
+      (x, y) => zenith_y - y < up and is_in_dot(map, center, x - zenith_x, zenith_y - y),
+    )
+
+    spec below = image
     for right in center.right - reach..center.right + reach + 1 {
+      invariant is_pink_where(
+        image,
+        below,
+        (x, y) => zenith_y - y == up
+          and x - zenith_x < right
+          and is_in_dot(map, center, x - zenith_x, up),
+      )
+
       if may_cover(map, Pixel { right: Offset(right), up: Offset(up) }) {
         image.set(zenith_x + right, zenith_y - up, color.pass_point)
       }
