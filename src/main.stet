@@ -68,8 +68,13 @@ fn run(options: Options) -> u8 {
     identical(given, options) and (options.passes is none or pass_file.parse returned _)
   }
 
-  // The maps have dots exactly when they're asked for.
+  // The maps have dots exactly when they're asked for, and those are for all of the file's passes.
   claim before save_maps(_, _, plotted) { (plotted is not none) == options.plot }
+  claim before save_maps(_, _, plotted) {
+    if plotted is some(drawn) {
+      any pass_file.parse(_) returned accepted { identical(drawn, accepted[..]) }
+    }
+  }
 
   claim before io.write_stdout(_) { save_maps returned _ }
   claim if result == 0 { save_maps returned _ and io.write_stdout never failed }
