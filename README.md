@@ -2,7 +2,7 @@
 
 Shows where on the sky a telescope mount falls behind a fast pass. It draws the peak axis speed that
 a straight pass through each point needs from an altitude-azimuth, an equatorial and an X-Y mount.
-Given real passes, it also says which ones each mount fails, and when.
+Given real passes, it also says which ones each mount fails, and when, and can plot where they run.
 
     stet release -o out/keyhole
     out/keyhole maps --speed 1 --limit 5 --latitude 40
@@ -17,6 +17,7 @@ The old ones stay until all three new ones are written, so the disk needs room f
 | `--latitude DEGREES` | The site's latitude, negative in the south |
 | `--radius PIXELS` | Optional. The dome's radius, from 150 to 2000, and 300 by default |
 | `--passes FILE` | Optional. Real passes to judge, in a report that's printed once the maps are saved |
+| `--plot` | Optional, and needs `--passes`. Puts a pink dot on the maps for each line that's up |
 
 It exits with 2 for a bad option, or a file of passes that can't be read, has no pass or has a bad
 line. Then no map is touched. It exits with 1 if a map can't be saved or the report can't be printed.
@@ -32,6 +33,7 @@ north to south.
 - **Red:** at or above the motor limit. A pass that crosses red may need a flip planned ahead.
 - **White:** unreachable. This one pixel holds a keyhole, where the rate has no bound: the zenith,
   the celestial pole, or the north and south points of the horizon for the X-Y mount.
+- **Pink:** a point of a real pass, with `--plot`.
 
 ## Judging real passes
 The maps assume one speed and the worst heading. The report uses each pass's own, so `--speed` and
@@ -66,6 +68,16 @@ above the horizon count, and a pass with none `never rises` and is left out of t
 motors. By its end the mount is behind, perhaps by half a turn, and the report doesn't say how long
 it takes to get back on target.
 
+## Plotting the passes
+With `--plot`, each line of the file whose elevation is 0 or more puts a pink dot on all three maps,
+and the legend gains a last row, `PASS POINT`. The dots aren't joined, so their spacing shows how
+fast the target moves. The report is the same either way.
+
+A dot is a square around the pixel that's nearest to the line's azimuth and elevation. It reaches one
+pixel each way for every 300 of the radius, rounded up, so it's 3 by 3 by default. It's cut off at
+the dome's circle. It hides whatever is under it, even red or white, apart from the zenith of the
+altitude-azimuth map, which always stays white.
+
 ## What's proved, and what's tested
 The proofs hold for calls that return. They say what's in a picture once it's drawn, and don't rule
 out a panic while it's being drawn, while a pixel's rate is worked out or while a pass is judged.
@@ -73,18 +85,23 @@ That the program finishes is only tested.
 
 Proved, for every picture that's drawn:
 - Every pixel whose center is within the dome's circle has the color of the rate that was worked out
-  for it. The whole dome is in the picture, and no label covers any of it.
-- No other pixel has a band's color, the limit color or the unreachable color, apart from the
+  for it, unless it's in a dot. The whole dome is in the picture, and no label covers any of it.
+- No other pixel has a band's color, the limit color, the unreachable color or pink, apart from the
   legend's swatches, which are to the right of the dome.
+- With `--plot`, each point that's up, in each pass that was read, has a pink square of the right
+  size, cut off at the circle. Without it there are no dots. Finding the pixel that a dot is centered
+  on is only tested.
+- The zenith of the altitude-azimuth map has the unreachable color, even in a dot.
 - A faster rate never falls in a lower band, and no two bands share a color.
 - A rate gets the limit color exactly when it's at or above the motor limit. No rate is below the
   pass's own speed, so a pass that's at the limit is never shown as within reach.
-- A sky pixel has the unreachable color exactly when it holds a keyhole. Those are the zenith of the
-  altitude-azimuth map, the top and bottom of the X-Y map's circle, and any pixel of the equatorial
-  map's meridian that a celestial pole falls in, to within 0.0001 of a pixel.
-- The legend has a row for every color on its dome. A sky pixel has a row's color exactly when its
-  rate is in that row's range, and each row's whole swatch is in the picture, in its color. This
-  stops at the numbers: printing them beside the swatch is only tested.
+- A sky pixel that's in no dot has the unreachable color exactly when it holds a keyhole. Those are
+  the zenith of the altitude-azimuth map, the top and bottom of the X-Y map's circle, and any pixel
+  of the equatorial map's meridian that a celestial pole falls in, to within 0.0001 of a pixel.
+- The legend has a row for every color on its dome, and ends with the pink one exactly when `--plot`
+  is given. A sky pixel that's in no dot has a row's color exactly when its rate is in that row's
+  range, and each row's whole swatch is in the picture, in its color. This stops at the numbers:
+  printing them beside the swatch is only tested.
 - It's drawn for the speed, limit, latitude and radius in the options.
 - After its header, a PPM has the red, green and blue of every pixel of the picture, in order.
 
@@ -122,5 +139,6 @@ Only tested:
   of their own. The geometry is in floats, so a peak of millions of degrees per second may be off in
   its last digits.
 - The form of a file of passes, which fault is named, and the report's text and totals.
-- That the maps are byte for byte the same with `--passes`, and that 200,000 lines take a few seconds
-  at most.
+- That the maps are byte for byte the same with `--passes` alone, and that 200,000 lines add a few
+  seconds at most, plotted or not.
+- That a dot is centered on the nearest pixel, and that `--plot` doesn't change the report.
