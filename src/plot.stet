@@ -41,14 +41,7 @@ spec fn is_pink_where(image: Canvas, before: Canvas, is_chosen: fn(Int, Int) -> 
 pub fn paint(edit image: Canvas, map: SkyMap, passes: [Pass], zenith_x: Int, zenith_y: Int) {
   claim is_pink_where(image, old image, (x, y) => covers(map, passes, x - zenith_x, zenith_y - y))
 
-  spec before = image
-  for done, track in passes {
-    invariant is_pink_where(
-      image,
-      before,
-      (x, y) => covers(map, passes[..done], x - zenith_x, zenith_y - y),
-    )
-
+  for track in passes {
     spec earlier = image
     for at, point in track.points {
       invariant is_pink_where(
