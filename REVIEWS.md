@@ -1,0 +1,58 @@
+# Reviews
+
+## 2027-01-07, of b34d7ff
+One small bug. No wrong rate, verdict or pixel was found.
+
+### Bug: a folder whose path ends in `/.` is refused
+    mkdir maps
+    keyhole maps/. --speed 1 --limit 5 --latitude 40
+
+- **Right answer:** the three maps in `maps`, and exit 0. README.md says that they're saved in the
+  folder that's given, and this one exists and is writable. `.`, `maps/`, `maps/./` and `maps/..` all
+  work. A script gets such a path from `"$PWD/$OUT"` when `OUT` is `.`.
+- **What it did:** saved nothing and exited with 1, with a message that doesn't name the folder:
+  `keyhole: "(an invalid path, such as one with a name that's empty, . or .., or contains a slash)":
+  the path or the operation is invalid`. So do `./.` and `"$PWD/."`. With `--passes` there's no
+  report. Old maps are kept.
+
+### For the owner to decide
+Each follows the written rules, but could hurt a user. All use `--limit 5 --latitude 40` unless
+they say otherwise.
+
+1. **Too few lines can turn a failing pass into `ok`.** The target is taken to move steadily between
+   lines, but a satellite is fastest at the top of its pass. A simulated space station pass that tops
+   out at 85° gives `alt-az 11.955 over` with a line every second, and `10.925 over` with one every
+   minute. Given as just its start, top and end, it gives `alt-az 4.627 ok`:
+
+       ISS,2027-01-07T18:00:00Z,271.35,9.26
+       ISS,2027-01-07T18:03:20Z,0.00,85.00
+       ISS,2027-01-07T18:06:40Z,88.65,9.26
+
+   Should README.md say how close the lines have to be, or the report warn of a long gap?
+2. **One dot can hide every warning on a map.** With `--speed 0.01 --limit 2`, the equatorial dome has
+   three red pixels and one white. Plot a pass from azimuth 0, elevation 40 to azimuth 0, elevation
+   41, and it has none of either. The report still says `unreachable over`. This bears on the open
+   question in NOTES.md.
+3. **A pass whose name begins with `#` vanishes.** Lines such as `#25544,2027-01-07T18:00:00Z,270,60`
+   are comments, so if the file has another pass, this one is left out of the report and the totals
+   without a word.
+4. **A file that's cut inside its last number is accepted,** since the last line needs no newline.
+   README.md's example, ending in `86,6` for `86,60`, gives the stretch 18:00:11 to 18:00:21 in place
+   of 18:00:25 to 18:00:35.
+5. **Ctrl-C in a run's last moment loses old maps,** as NOTES.md allows. In 200 rounds of SIGINT or
+   SIGTERM at a random time, at radius 150, 10 left fewer than three maps. Another run restores them.
+
+### What was tried
+- The report, against a separate 50-digit model, on 64,000 random passes: round numbers, the horizon,
+  grazes of each keyhole, both poles and the equator, and gaps from 1 ms to a day. They differed only
+  at near-exact ties, which NOTES.md leaves to rounding error, and in the last digits of huge peaks.
+- The maps, for 12 sets of options, up to radius 601 and from the least speed to about the greatest:
+  every dome pixel against a closed formula for red and the bands' order, the keyholes, and each dot.
+  Two were also read by eye. The 15 given cases pass.
+- Odd files: line endings, byte-order marks, control characters, the same pass twice, years 0 and
+  9999, tiny angles, bad times and numbers, a slow pipe, and the report fed back in. Bad options.
+- Saving: linked and oddly named folders, a link, folder or pipe in a map's place, a limit on file
+  size, a full or closed output, and 400 rounds of three runs at once, most of them killed. No folder
+  had maps of two runs, or part of one. A read-only map wasn't tried, as the review ran as root.
+- Five kinds of file with 200,000 lines: at most 2 s at radius 300. At radius 2000, 9 to 11 s and
+  260 MB, of which `--plot` is at most 1 s.
