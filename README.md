@@ -79,47 +79,47 @@ the dome's circle. It hides whatever is under it, even red or white, apart from 
 altitude-azimuth map, which always stays white.
 
 ## What's proved, and what's tested
-The proofs hold for calls that return. They say what's in a picture once it's drawn, and don't rule
-out a panic while it's being drawn, while a pixel's rate is worked out or while a pass is judged.
-That the program finishes is only tested.
+**No rate is proved to be right,** on a map or in the report. The proofs cover what's done with a
+rate once it's worked out. They don't rule out a crash: that the program finishes is only tested.
 
 Proved, for every picture that's drawn:
 - Every pixel whose center is within the dome's circle has the color of the rate that was worked out
   for it, unless it's in a dot. The whole dome is in the picture, and no label covers any of it.
 - No other pixel has a band's color, the limit color, the unreachable color or pink, apart from the
   legend's swatches, which are to the right of the dome.
-- With `--plot`, each point that's up, in each pass that was read, has a pink square of the right
-  size, cut off at the circle. Without it there are no dots. Finding the pixel that a dot is centered
-  on is only tested.
+- With `--plot`, each point that was read and is up has a pink square of the right size, cut off at
+  the circle. Without it there are no dots. That the square is in the right place is only tested.
 - The zenith of the altitude-azimuth map has the unreachable color, even in a dot.
 - A faster rate never falls in a lower band, and no two bands share a color.
 - A rate gets the limit color exactly when it's at or above the motor limit. No rate is below the
   pass's own speed, so a pass that's at the limit is never shown as within reach.
-- A sky pixel that's in no dot has the unreachable color exactly when it holds a keyhole. Those are
-  the zenith of the altitude-azimuth map, the top and bottom of the X-Y map's circle, and any pixel
-  of the equatorial map's meridian that a celestial pole falls in, to within 0.0001 of a pixel.
+- A sky pixel that's in no dot has the unreachable color exactly when it holds a keyhole: the zenith
+  on the altitude-azimuth map, the top and bottom of the circle on the X-Y map, or a celestial pole
+  on the equatorial map. A pole is placed to within 0.0001 of a pixel.
 - The legend has a row for every color on its dome, and ends with the pink one exactly when `--plot`
   is given. A sky pixel that's in no dot has a row's color exactly when its rate is in that row's
-  range, and each row's whole swatch is in the picture, in its color. This stops at the numbers:
-  printing them beside the swatch is only tested.
-- It's drawn for the speed, limit, latitude and radius in the options.
+  range, and each row's whole swatch is in the picture, in its color. That the range is printed
+  correctly beside the swatch is only tested.
+- The picture is drawn for the speed, limit, latitude and radius in the options.
 - After its header, a PPM has the red, green and blue of every pixel of the picture, in order.
 
-Proved, of the order of the steps that save the maps. What a step does to its file is only tested.
+Proved, of the order in which the maps are saved. What ends up in each file is only tested.
 - All three new maps are written before an old one is removed, and all three old ones are removed
   before a new one is put in place.
 - Saving succeeds only if all three were put in place, and no write, removal or rename failed.
 
-Proved, of real passes. Each arc is cut into pieces, and finding those, with the peak and the stretch
-of each, is only tested. So is printing a verdict.
-- A mount keeps up with a pass, and has no stretch, exactly when its peak is a rate below the limit.
-- No piece's peak is above the pass's, and every piece's stretch is inside one of the pass's.
+Proved, of real passes. This doesn't show that an `ok` is right, since reading the lines, finding the
+moments that are over, and printing the report are only tested.
+- A mount keeps up with a pass, and has no stretch, exactly when the peak that was found is a rate
+  below the limit.
+- Nothing that's found along a pass is lost: no peak is above the pass's own, and every stretch is
+  inside one of the pass's.
 - A mount's stretches are in time order, and no two touch. Joining them adds no second.
 - An accepted file has a pass, and every pass has two points or more, at times that rise.
 - Maps are saved only once the file of passes has been accepted, and the report is printed only once
   they're saved.
 
-Checked at run time, where a failure would be a panic:
+Checked on every run, where a failure would be a crash:
 - No rate comes out unbounded outside a keyhole's pixel.
 - Drawing stays inside the image, and uses only characters that the font has.
 - The color bar begins at the pass's speed, or at the limit if that's lower.
@@ -136,9 +136,11 @@ Only tested:
   just one run after a kill, a power cut, a disk error or two runs at once.
 - That every moment that's over is inside a stretch, and that none needs more than the peak. Verdicts
   are compared with a slow model, on random passes that graze the keyholes, and exact ties have cases
-  of their own. The geometry is in floats, so a peak of millions of degrees per second may be off in
-  its last digits.
-- The form of a file of passes, which fault is named, and the report's text and totals.
+  of their own. A peak of millions of degrees per second may be off in its last digits.
+- That a good file of passes is accepted, with every line's time and angles read as they're written,
+  and that a bad one is refused at its first fault.
+- That the report judges every pass, for the `--limit` and `--latitude` that were given, and that
+  its text, `never rises` and totals are right.
 - That the maps are byte for byte the same with `--passes` alone, and that 200,000 lines add a few
   seconds at most, plotted or not.
 - That a dot is centered on the nearest pixel, and that `--plot` doesn't change the report.
