@@ -1,5 +1,69 @@
 # Reviews
 
+## 2027-01-07, of d39820c
+A second review of the same code, which looked where the one below didn't. One more small bug, and
+that review's is still open. No wrong rate, verdict or pixel was found.
+
+### Bug: a file of passes is refused if it's a link that leads out of the maps' folder
+With README.md's two `ISS` lines in `jan7.csv`:
+
+    mkdir night && cd night
+    ln -s ../jan7.csv tonight.csv
+    keyhole . --speed 1 --limit 5 --latitude 40 --passes tonight.csv
+
+- **Right answer:** the three maps, README.md's report and exit 0. The file is readable and good, the
+  user named it, and where the maps go has no bearing on it. The same command works with `maps` or
+  `..` in place of `.`.
+- **What it did:** saved nothing, printed no report and exited with 2. It said `Limits: denied a read
+  of "tonight.csv", since a symbolic link leads it out of its folder`, advised editing package.stet,
+  which an operator doesn't have, and ended with `keyhole: "tonight.csv": access is denied`. A plain
+  file that's reached through a linked folder, as in `keyhole . … --passes pred/jan7.csv`, is refused
+  in the same way. Nothing is lost.
+
+### For the owner to decide
+Both follow the written rules, and use `--limit 5 --latitude 40`. The simulated week has 51 space
+station passes, with a line for each second that it's up. The X-Y mount fails just one of them.
+
+1. **Passes of one target with no blank line between them get false failures.** They're read as one
+   pass, so the target is taken to travel from where it set to where it next rises. This gives
+   `x-y unreachable over` at 18:45:24, when the target isn't up. With a blank line after the third
+   line, both passes are `ok` on every mount:
+
+       ISS,2027-01-07T18:00:00Z,300,0
+       ISS,2027-01-07T18:05:00Z,355,20
+       ISS,2027-01-07T18:10:00Z,50,0
+       ISS,2027-01-07T19:35:00Z,290,0
+       ISS,2027-01-07T19:40:00Z,230,30
+       ISS,2027-01-07T19:45:00Z,160,0
+
+   Without its blank lines, the simulated week has 41 X-Y stretches in place of one, and every total
+   is `0 of 1`. A warning of a long gap, as the review below asks, would catch this too.
+2. **Close lines with rounded angles turn `ok` into `over`.** The rounding is read as real motion. In
+   the simulated week, the X-Y mount keeps up with this many of the 51:
+
+   | Decimal places in the angles | 6 | 2 | 1 | 0 |
+   |-|-|-|-|-|
+   | A line every second | 50 | 50 | 48 | 37 |
+   | Ten lines a second | 50 | 48 | 33 | not tried |
+
+   So adding lines, the cure for the first point in the review below, can make the report worse.
+   Should README.md say how many places the angles need?
+
+### What was tried
+- Every radius from 150 to 751, and 26 larger ones up to 2000, with random speeds, limits and
+  latitudes, half with `--plot`. None crashed, every white pixel held a keyhole, and red matched a
+  closed formula at up to 1,500 pixels of each map, half of them near a keyhole.
+- A read-only map, a read-only folder and an unreadable file of passes, in a process that can't ignore
+  file modes. Each was refused with the right exit code, and the old maps were kept.
+- Replacing maps: their modes are kept, and neither a hard link to one nor a link in a draft's place
+  is written through. A run waits while another program has the folder locked, and says so.
+- The file of passes as a link, `/dev/stdin`, a folder, a map, UTF-16 or two files joined, and one
+  that's replaced during 60 runs. Each of those reports was wholly of one version.
+- Options in other orders, repeated or joined by `=`, and paths with `..`, `/./` or bytes that aren't
+  UTF-8. A file of 604,800 lines, and one with a name and a number of 5 MB each, took under a second.
+- README.md's release command. Its program has both bugs, and for the simulated week it gives the
+  same maps and report as `stet build`'s.
+
 ## 2027-01-07, of b34d7ff
 One small bug. No wrong rate, verdict or pixel was found.
 
