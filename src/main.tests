@@ -197,14 +197,16 @@ const crossing_report = """
 
   """
 
-// Counts the pink pixels of each saved map.
-fn pink_counts() -> List<Int> {
+// Counts the pixels of one color in each saved map.
+fn counts_of(rgb: [u8]) -> List<Int> {
   saved_maps().map(saved => {
     ppm = saved else panic("it was saved")
     header_end = ppm.find_bytes("\n255\n") else panic("it has a header")
-    ppm[header_end + 5..].chunks(3).filter(pixel => pixel == [255, 120, 255]).size
+    ppm[header_end + 5..].chunks(3).filter(pixel => pixel == rgb).size
   })
 }
+
+fn pink_counts() -> List<Int> { counts_of([255, 120, 255]) }
 
 // A swatch is 20 by 17 of the font's dots, each of which is `dot` pixels wide.
 fn swatch_area(dot: Int) -> Int { 20 * 17 * dot * dot }
@@ -292,6 +294,31 @@ test "--plot has a dot for each line that's up, in every pass" with scenarios {
     expect run_command("maps --speed 1 --limit 5 {options} --passes passes.csv --plot")
       == CommandResult { stdout: printed }
     expect pink_counts() == [pink; 3]
+  })
+}
+
+test "a dot on the celestial pole leaves its white pixel and the three red ones" with scenarios {
+  set_time_limit(120s)
+  with_tool(() => {
+    write_file("passes.csv", "Polar,2027-01-07T18:00:00Z,0,40\nPolar,2027-01-07T18:01:00Z,0,41\n")
+    expect run_command("maps --speed 0.01 --limit 2 --latitude 40 --passes passes.csv --plot")
+      == CommandResult {
+        stdout: """
+          Polar (line 1)
+            alt-az 0.017 ok
+            equatorial unreachable over
+              2027-01-07T18:00:00Z to 2027-01-07T18:00:01Z
+            x-y 0.017 ok
+          alt-az keeps up with 1 of 1
+          equatorial keeps up with 0 of 1
+          x-y keeps up with 1 of 1
+
+          """,
+      }
+
+    expect counts_of([0xd7, 0x26, 0x3d])[1] == 3 + swatch_area(2)
+    expect counts_of([255, 255, 255])[1] == 1 + swatch_area(2)
+    expect pink_counts() == [18, 18 - 4, 18].map(dots => dots + swatch_area(2))
   })
 }
 
