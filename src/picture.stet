@@ -53,6 +53,16 @@ pub fn draw(map: SkyMap, plotted: [Pass]? = none) -> Picture {
     }
   }
 
+  // Whatever is drawn on the sky, red is just where the motors are too slow, and white is just
+  // where there's a keyhole.
+  claim every pixel: Pixel {
+    if map.dome.is_sky(pixel) and map.demand(pixel) returns demand {
+      (result.color_at(pixel) == color.limit) == (demand is :finite(rate) and rate >= map.bar.limit)
+        and (result.color_at(pixel) == color.unreachable)
+          == map.mount.has_keyhole_in(map.dome, pixel)
+    }
+  }
+
   claim if map.mount.kind is :alt_az { result.color_at(dome.zenith) == color.unreachable }
 
   // Apart from the legend's swatches, a pixel has a rate's or a dot's color exactly when it's in
