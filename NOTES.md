@@ -1,9 +1,7 @@
 # Notes
 
 ## Open questions about the spec
-- **Should a dot cover the zenith of the altitude-azimuth map?** The ticket for `--plot` makes no
-  exception, but SPEC.md and rule 4 say that this pixel is drawn as unreachable. So it stays white,
-  and the rest of the dot is pink. No rule protects the other maps' keyholes, so a dot covers those.
+None.
 
 ## Rules that must always hold
 1. A pixel is sky exactly when its center lies within the dome's circle. Outside it, only the
@@ -25,7 +23,7 @@
 13. A file of passes that's refused leaves the maps untouched. A report is printed only once the
     maps are saved.
 14. The report is the same with or without `--plot`.
-15. A pixel of the dome that's in no dot keeps its color.
+15. A pixel of the dome that's in no dot keeps its color, and so does one that's red or white.
 
 ## Other rules
 - A celestial pole that's below the horizon is drawn as a keyhole if it's still within the horizon's
@@ -62,4 +60,3 @@
 - The pixel that's nearest to a line's azimuth and elevation is measured on the picture, and not as
   an angle on the sky. At the horizon it may be just outside the circle, and the dot is still
   centered on it.
-- A dot hides the rates under it, even those at or above the limit.

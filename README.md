@@ -75,8 +75,8 @@ fast the target moves. The report is the same either way.
 
 A dot is a square around the pixel that's nearest to the line's azimuth and elevation. It reaches one
 pixel each way for every 300 of the radius, rounded up, so it's 3 by 3 by default. It's cut off at
-the dome's circle. It hides whatever is under it, even red or white, apart from the zenith of the
-altitude-azimuth map, which always stays white.
+the dome's circle. It leaves every red or white pixel as it is, so a dot that's wholly on red doesn't
+show.
 
 ## What's proved, and what's tested
 **No rate is proved to be right,** on a map or in the report. The proofs cover what's done with a
@@ -84,20 +84,20 @@ rate once it's worked out. They don't rule out a crash: that the program finishe
 
 Proved, for every picture that's drawn:
 - Every pixel whose center is within the dome's circle has the color of the rate that was worked out
-  for it, unless it's in a dot. The whole dome is in the picture, and no label covers any of it.
+  for it, unless a dot makes it pink. The whole dome is in the picture, and no label covers any of it.
 - No other pixel has a band's color, the limit color, the unreachable color or pink, apart from the
   legend's swatches, which are to the right of the dome.
 - With `--plot`, each point that was read and is up has a pink square of the right size, cut off at
-  the circle. Without it there are no dots. That the square is in the right place is only tested.
-- The zenith of the altitude-azimuth map has the unreachable color, even in a dot.
+  the circle, apart from its red and white pixels. Without it there are no dots. That the square is
+  in the right place is only tested.
 - A faster rate never falls in a lower band, and no two bands share a color.
-- A rate gets the limit color exactly when it's at or above the motor limit. No rate is below the
-  pass's own speed, so a pass that's at the limit is never shown as within reach.
-- A sky pixel that's in no dot has the unreachable color exactly when it holds a keyhole: the zenith
-  on the altitude-azimuth map, the top and bottom of the circle on the X-Y map, or a celestial pole
-  on the equatorial map. A pole is placed to within 0.0001 of a pixel.
+- A sky pixel, dotted or not, is red exactly when its rate is at or above the motor limit. No rate is
+  below the pass's own speed, so a pass that's at the limit is never shown as within reach.
+- A sky pixel, dotted or not, is white exactly when it holds a keyhole: the zenith on the
+  altitude-azimuth map, the top and bottom of the circle on the X-Y map, or a celestial pole on the
+  equatorial map. A pole is placed to within 0.0001 of a pixel.
 - The legend has a row for every color on its dome, and ends with the pink one exactly when `--plot`
-  is given. A sky pixel that's in no dot has a row's color exactly when its rate is in that row's
+  is given. A sky pixel that isn't pink has a row's color exactly when its rate is in that row's
   range, and each row's whole swatch is in the picture, in its color. That the range is printed
   correctly beside the swatch is only tested.
 - The picture is drawn for the speed, limit, latitude and radius in the options.

@@ -36,5 +36,8 @@ pub const background = Color.of(srgb(0x0d1017))
 pub const ink = Color.of(srgb(0xd5dae3))
 pub const faint_ink = Color.of(srgb(0x7d8696))
 
+// Red and white, which show where a mount can't keep up.
+pub fn Color.shows_trouble(self) -> Bool { self == limit or self == unreachable }
+
 // The colors of the page and of what's written on it, which stand for no rate.
 pub spec fn Color.is_plain(self) -> Bool { self == background or self == ink or self == faint_ink }

@@ -34,8 +34,8 @@ spec fn Picture.is_in_circle(self, sky: Dome, x: Int, y: Int) -> Bool {
 
 spec fn Picture.has_key_beside(self, sky: Dome) -> Bool { @key_place.left > @zenith_x + sky.radius }
 
-spec fn is_dotted(map: SkyMap, plotted: [Pass]?, pixel: Pixel) -> Bool {
-  plotted is some(passes) and plot.covers(map, passes, pixel.right, pixel.up)
+spec fn is_dotted(sky: Dome, plotted: [Pass]?, pixel: Pixel) -> Bool {
+  plotted is some(passes) and plot.covers(sky, passes, pixel.right, pixel.up)
 }
 
 // `plotted` is the passes to put dots on the sky for, if any.
@@ -43,13 +43,9 @@ pub fn draw(map: SkyMap, plotted: [Pass]? = none) -> Picture {
   require map.dome.radius >= min_radius
   claim result.holds_whole(map.dome)
   claim every pixel: Pixel {
-    if map.dome.is_sky(pixel) {
-      result.color_at(pixel)
-        == if is_dotted(map, plotted, pixel) {
-          color.pass_point
-        } else {
-          map.bar.color(map.demand(pixel))
-        }
+    if map.dome.is_sky(pixel) and map.bar.color(map.demand(pixel)) returns shade {
+      is_pink = is_dotted(map.dome, plotted, pixel) and not shade.shows_trouble()
+      result.color_at(pixel) == if is_pink { color.pass_point } else { shade }
     }
   }
 
@@ -78,7 +74,8 @@ pub fn draw(map: SkyMap, plotted: [Pass]? = none) -> Picture {
   claim result.key.explains_dots() == (plotted is not none)
   claim every pixel: Pixel {
     if map.dome.is_sky(pixel) and map.demand(pixel) returns demand {
-      is_dotted(map, plotted, pixel) or result.key.explains(result.color_at(pixel), demand)
+      (is_dotted(map.dome, plotted, pixel) and result.color_at(pixel) == color.pass_point)
+        or result.key.explains(result.color_at(pixel), demand)
     }
   }
 
@@ -86,7 +83,7 @@ pub fn draw(map: SkyMap, plotted: [Pass]? = none) -> Picture {
   var picture = draw_frame(map, has_dots: plotted is not none)
   map.paint(edit picture.image, picture.zenith_x, picture.zenith_y)
   if plotted is some(passes) {
-    plot.paint(edit picture.image, map, passes, picture.zenith_x, picture.zenith_y)
+    plot.paint(edit picture.image, map.dome, passes, picture.zenith_x, picture.zenith_y)
   }
 
   picture

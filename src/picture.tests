@@ -113,13 +113,14 @@ test "the legend's row for dots fits, and is there even if no pass rises" {
     == read_legend(plain, plain_labels) + [Entry { swatch: color.pass_point, text: "PASS POINT" }]
 }
 
-test "dots change only the sky near their points, and never the altitude-azimuth zenith" (
+test "dots change only the sky near their points, and never a red or white pixel" (
   kind: Kind,
+  has_wide_red: Bool,
   first: List<(Azimuth, Elevation)>,
   second: List<(Azimuth, Elevation)>,
 ) {
   set_time_limit(120s)
-  map = map_of(kind, 40.0, 1, 5)
+  map = map_of(kind, 40.0, 1, if has_wide_red { 1.2 } else { 5 })
   plain = draw(map)
   plotted = draw(map, [pass_through(first), pass_through(second)])
 
@@ -142,7 +143,7 @@ test "dots change only the sky near their points, and never the altitude-azimuth
     for x, before in row[..plain.key_place.left] {
       after = plotted.image.rows[y][x]
       squared = (x - plain.zenith_x).pow(2) + (y - plain.zenith_y).pow(2)
-      if squared > 150 * 150 or (squared == 0 and kind is :alt_az) {
+      if squared > 150 * 150 or before == color.limit or before == color.unreachable {
         expect after == before
       } else if after == color.pass_point {
         expect may_be_pink.has((x, y))

@@ -4,42 +4,40 @@ import ./canvas { Canvas }
 import ./color
 import ./dome { Dome, Offset, Pixel }
 import ./pass { Pass, Point }
-import ./sky_map { SkyMap }
 
 // A dot reaches one pixel each way for every this many of the radius, rounded up.
 const radius_per_reach = 300
 
-// Reports whether a pixel has to be pink, given how far it is to the right of the zenith and above.
-pub spec fn covers(map: SkyMap, passes: [Pass], right: Int, up: Int) -> Bool {
-  any track in passes { is_in_dots(map, track.points, right, up) }
+// Reports whether a pixel is in a dot, given how far it is to the right of the zenith and above.
+pub spec fn covers(sky: Dome, passes: [Pass], right: Int, up: Int) -> Bool {
+  any track in passes { is_in_dots(sky, track.points, right, up) }
 }
 
-spec fn is_in_dots(map: SkyMap, points: [Point], right: Int, up: Int) -> Bool {
+spec fn is_in_dots(sky: Dome, points: [Point], right: Int, up: Int) -> Bool {
   any point in points {
-    point.elevation >= 0.0 and is_in_dot(map, center_of(map.dome, point), right, up)
+    point.elevation >= 0.0 and is_in_dot(sky, center_of(sky, point), right, up)
   }
 }
 
-spec fn is_in_dot(map: SkyMap, center: Pixel, right: Int, up: Int) -> Bool {
-  radius = map.dome.radius
-  reach = (radius + 299) / 300
+spec fn is_in_dot(sky: Dome, center: Pixel, right: Int, up: Int) -> Bool {
+  reach = (sky.radius + 299) / 300
   center.right - reach <= right <= center.right + reach
     and center.up - reach <= up <= center.up + reach
-    and right * right + up * up <= radius * radius
-    and not (map.mount.kind is :alt_az and right == 0 and up == 0)
+    and right * right + up * up <= sky.radius * sky.radius
 }
 
-// Reports whether `image` is `before` with just the chosen pixels made pink.
+// Reports whether `image` is `before` with just the chosen pixels made pink, apart from any that
+// were red or white.
 spec fn is_pink_where(image: Canvas, before: Canvas, is_chosen: fn(Int, Int) -> Bool) -> Bool {
-  image.has_size_of(before)
-    and image.every_pixel(
-      (x, y, now) => now == if is_chosen(x, y) { color.pass_point } else { before.rows[y][x] }
-    )
+  image.has_size_of(before) and image.every_pixel((x, y, now) => {
+    was = before.rows[y][x]
+    now == if is_chosen(x, y) and not was.shows_trouble() { color.pass_point } else { was }
+  })
 }
 
 // Paints the dots around a zenith at (zenith_x, zenith_y), and leaves every other pixel as it was.
-pub fn paint(edit image: Canvas, map: SkyMap, passes: [Pass], zenith_x: Int, zenith_y: Int) {
-  claim is_pink_where(image, old image, (x, y) => covers(map, passes, x - zenith_x, zenith_y - y))
+pub fn paint(edit image: Canvas, sky: Dome, passes: [Pass], zenith_x: Int, zenith_y: Int) {
+  claim is_pink_where(image, old image, (x, y) => covers(sky, passes, x - zenith_x, zenith_y - y))
 
   for track in passes {
     spec earlier = image
@@ -47,30 +45,30 @@ pub fn paint(edit image: Canvas, map: SkyMap, passes: [Pass], zenith_x: Int, zen
       invariant is_pink_where(
         image,
         earlier,
-        (x, y) => is_in_dots(map, track.points[..at], x - zenith_x, zenith_y - y),
+        (x, y) => is_in_dots(sky, track.points[..at], x - zenith_x, zenith_y - y),
       )
 
       if point.elevation >= 0.0 {
-        paint_dot(edit image, map, center_of(map.dome, point), zenith_x, zenith_y)
+        paint_dot(edit image, sky, center_of(sky, point), zenith_x, zenith_y)
       }
     }
   }
 }
 
-fn paint_dot(edit image: Canvas, map: SkyMap, center: Pixel, zenith_x: Int, zenith_y: Int) {
+fn paint_dot(edit image: Canvas, sky: Dome, center: Pixel, zenith_x: Int, zenith_y: Int) {
   claim is_pink_where(
     image,
     old image,
-    (x, y) => is_in_dot(map, center, x - zenith_x, zenith_y - y),
+    (x, y) => is_in_dot(sky, center, x - zenith_x, zenith_y - y),
   )
 
-  reach = map.dome.radius.ceil_div(radius_per_reach)
+  reach = sky.radius.ceil_div(radius_per_reach)
   spec before = image
   for up in center.up - reach..center.up + reach + 1 {
     invariant is_pink_where(
       image,
       before,
-      (x, y) => zenith_y - y < up and is_in_dot(map, center, x - zenith_x, zenith_y - y),
+      (x, y) => zenith_y - y < up and is_in_dot(sky, center, x - zenith_x, zenith_y - y),
     )
 
     spec below = image
@@ -80,19 +78,15 @@ fn paint_dot(edit image: Canvas, map: SkyMap, center: Pixel, zenith_x: Int, zeni
         below,
         (x, y) => zenith_y - y == up
           and x - zenith_x < right
-          and is_in_dot(map, center, x - zenith_x, up),
+          and is_in_dot(sky, center, x - zenith_x, up),
       )
 
-      if may_cover(map, Pixel { right: Offset(right), up: Offset(up) }) {
-        image.set(zenith_x + right, zenith_y - up, color.pass_point)
+      if sky.is_sky(Pixel { right: Offset(right), up: Offset(up) }) {
+        (x, y) = (zenith_x + right, zenith_y - up)
+        if not image.rows[y][x].shows_trouble() { image.set(x, y, color.pass_point) }
       }
     }
   }
-}
-
-// A dot is cut off at the circle, and the altitude-azimuth zenith is always drawn as unreachable.
-fn may_cover(map: SkyMap, pixel: Pixel) -> Bool {
-  map.dome.is_sky(pixel) and not (map.mount.kind is :alt_az and pixel == dome.zenith)
 }
 
 // Returns the pixel whose center is nearest to a point. At the horizon, that may be just outside

@@ -1,6 +1,5 @@
-import ./color_bar { ColorBar }
+import ./color { Color }
 import ./dome { Elevation, Radius }
-import ./mount { Kind, Mount }
 import ./pass { Azimuth }
 
 fn point_at(azimuth: Azimuth, elevation: Elevation) -> Point {
@@ -47,17 +46,23 @@ test "the point that a sky pixel looks at is plotted on that pixel" {
   }
 }
 
-// Paints one pass on an image that just holds the dome. Returns the pixels that changed, in order,
-// by how far they are to the right of the zenith and above it.
-fn painted(kind: Kind, radius: Radius, points: List<Point>) -> List<(Int, Int)> {
-  map = SkyMap { mount: Mount(kind, 45.0), dome: Dome { radius }, speed: 1, bar: ColorBar(1, 5) }
-  var image = Canvas(2 * radius + 1, 2 * radius + 1, color.background)
-  paint(edit image, map, [Pass { name: "A", line: 1, points }], radius, radius)
+// Paints one pass on an image that just holds the dome, and is blank but for `middle` at the
+// zenith. Returns the pixels that changed, in order, by how far they are to the right of the zenith
+// and above.
+fn painted(
+  radius: Radius,
+  points: List<Point>,
+  middle: Color = color.background,
+) -> List<(Int, Int)> {
+  var before = Canvas(2 * radius + 1, 2 * radius + 1, color.background)
+  before.set(radius, radius, middle)
+  var image = copy before
+  paint(edit image, Dome { radius }, [Pass { name: "A", line: 1, points }], radius, radius)
 
   var changed = List<(Int, Int)>()
   for y, row in image.rows {
     for x, shade in row {
-      if shade == color.background { continue }
+      if shade == before.rows[y][x] { continue }
       expect shade == color.pass_point
       changed.push((x - radius, radius - y))
     }
@@ -71,43 +76,44 @@ fn square(left: Int, bottom: Int, side: Size) -> List<(Int, Int)> {
 }
 
 test "each point has a dot of its own, and they aren't joined" {
-  expect painted(each(Kind.all), 300, [point_at(90.0, 45.0), point_at(180.0, 30.0)])
+  expect painted(300, [point_at(90.0, 45.0), point_at(180.0, 30.0)])
     == square(-151, -1, 3) + square(-1, -201, 3)
 }
 
 test "a dot reaches one pixel for every 300 of the radius, rounded up" {
   (radius, reach) = each((150, 1), (300, 1), (301, 2), (600, 2), (601, 3), (2000, 7))
-  expect painted(:x_y, Radius(radius), [point_at(0.0, 90.0)])
+  expect painted(Radius(radius), [point_at(0.0, 90.0)])
     == square(-reach, -reach, Size(2 * reach + 1))
 }
 
 test "a dot on the horizon is cut off at the circle" {
-  expect painted(:alt_az, 300, [point_at(270.0, each(0.0, -0.0))])
+  expect painted(300, [point_at(270.0, each(0.0, -0.0))])
     == [(299, -1), (299, 0), (299, 1), (300, 0)]
-  expect painted(:alt_az, 300, [point_at(0.15, 0.0)]) == [(-2, 299), (-1, 299), (0, 299), (0, 300)]
+  expect painted(300, [point_at(0.0, 0.0)]).has((0, 300))
+  expect painted(300, [point_at(0.15, 0.0)]) == [(-2, 299), (-1, 299), (0, 299), (0, 300)]
 }
 
 test "a point below the horizon has no dot, however near it is" {
-  expect painted(:alt_az, 150, [point_at(120.0, each(-90.0, -0.001, -5e-324))]).is_empty()
+  expect painted(150, [point_at(120.0, each(-90.0, -0.001, -5e-324))]).is_empty()
 }
 
-test "a dot leaves the zenith of the altitude-azimuth map, and covers any other keyhole" {
-  expect painted(:alt_az, 300, [point_at(0.0, 90.0)]) == square(-1, -1, 3).filter(p => p != (0, 0))
-  expect painted(:alt_az, 300, [point_at(0.0, 89.7)]) == square(-1, 0, 3).filter(p => p != (0, 0))
-  expect painted(:equatorial, 300, [point_at(0.0, 90.0)]) == square(-1, -1, 3)
-  expect painted(:equatorial, 300, [point_at(0.0, 45.0)]) == square(-1, 149, 3)
-  expect painted(:x_y, 300, [point_at(0.0, 0.0)]).has((0, 300))
+test "a dot leaves a red or white pixel, and covers any band" {
+  trouble = each(color.limit, color.unreachable)
+  expect painted(300, [point_at(0.0, 90.0)], trouble) == square(-1, -1, 3).filter(p => p != (0, 0))
+  expect painted(300, [point_at(0.0, 89.7)], trouble) == square(-1, 0, 3).filter(p => p != (0, 0))
+  for band in color.ramp {
+    expect painted(300, [point_at(0.0, 90.0)], band) == square(-1, -1, 3)
+  }
 }
 
 type SmallRadius = Int where 1 <= it <= 400
 
-test "a point that's up is never lost, even on the horizon or at the zenith" (
-  kind: Kind,
+test "a point that's up has a dot, even on the horizon or at the zenith" (
   radius: SmallRadius,
   azimuth: Azimuth,
   elevation: Elevation,
 ) {
   for height in [0.0, elevation.abs(), 90.0] {
-    expect not painted(kind, radius, [point_at(azimuth, Elevation(height))]).is_empty()
+    expect not painted(radius, [point_at(azimuth, Elevation(height))]).is_empty()
   }
 }

@@ -9,6 +9,7 @@ import resource
 import subprocess
 
 PINK = bytes([255, 120, 255])
+RED, WHITE = bytes.fromhex("d7263d"), bytes.fromhex("ffffff")
 NAMES = ["alt-az", "equatorial", "x-y"]
 OPTIONS = ["maps", "--speed", "1", "--limit", "5", "--latitude", "40", "--passes", "passes.csv"]
 
@@ -55,7 +56,7 @@ def check(points, radius, digest):
     # The first map's zenith is its one white pixel that's between two red ones.
     _, size, _, pixels = plain_maps[0].split(b"\n", 3)
     width, height = map(int, size.split())
-    zenith = pixels.index(bytes.fromhex("d7263d ffffff d7263d")) // 3 + 1
+    zenith = pixels.index(RED + WHITE + RED) // 3 + 1
     legend_left = zenith % width + radius + 36 * (radius // 150)
 
     dots = dotted(points, radius)
@@ -64,8 +65,8 @@ def check(points, radius, digest):
         assert header == plain.split(b"\n", 3)[:3] and len(found) == len(pixels)
         expected = bytearray(plain[-len(pixels) :])
         for x, y in dots:
-            if (name, x, y) != ("alt-az", 0, 0):
-                start = 3 * (zenith + y * width + x)
+            start = 3 * (zenith + y * width + x)
+            if expected[start : start + 3] not in (RED, WHITE):
                 expected[start : start + 3] = PINK
         for y in range(height):
             beside_legend = slice(3 * y * width, 3 * (y * width + legend_left))
