@@ -62,6 +62,27 @@ test "a map that can't be saved is reported" with scenarios {
   })
 }
 
+test "the maps are saved in their folder however it's spelled, even if it's new" with scenarios {
+  set_time_limit(120s)
+  (spelling, folder) = each(
+    ("maps/.", "maps/"),
+    ("./.", ""),
+    ("old/.", "old/"),
+    ("a/./b/./.", "a/b/"),
+    ("maps//.", "maps/"),
+    ("maps/./", "maps/"),
+    ("old/../.", ""),
+  )
+  with_tool(() => {
+    write_file("old/alt-az.ppm", "an old map")
+    expect run_command("{spelling} --speed 1 --limit 5 --latitude 40 --radius 150")
+      == CommandResult {}
+    for kind in Kind.all {
+      expect read_file_bytes("{folder}{kind.file_name}")?.starts_with("P6") == true
+    }
+  })
+}
+
 test "a full disk is reported, and leaves the old map whole" with scenarios {
   with_tool(() => {
     write_file("maps/alt-az.ppm", "an old map")
