@@ -23,16 +23,15 @@ pub fn replace_all(folder: Path, contents: fn(Kind) -> List<u8>) {
   }
 
   claim never uses files except [
-    io.make_folders,
-    io.lock,
+    io.Folder.open_or_create,
+    io.Folder.lock,
     write_draft,
     remove_map,
     publish_draft,
     remove_drafts,
   ]
 
-  io.make_folders(folder)
-  _lock = io.lock("{folder}/")
+  _lock = io.Folder.open_or_create(folder).lock()
 
   // A run that was killed may have left some.
   remove_drafts(folder)
