@@ -354,3 +354,75 @@ test "--plot touches no map if the file of passes is refused" with scenarios {
     expect saved_maps().all(map => map is none)
   })
 }
+
+fn warning(pass: Str, line: Int) -> Text {
+  "keyhole: warning: {pass}: line {line} is more than 10 degrees from the point before it; "
+    + "add lines between them, or a blank line if a new pass begins there\n"
+}
+
+test "a pass with too few lines gets a warning" with scenarios {
+  with_tool(() => {
+    write_file(
+      "passes.csv",
+      """
+        ISS,2027-01-07T18:00:00Z,271.35,9.26
+        ISS,2027-01-07T18:03:20Z,0.00,85.00
+        ISS,2027-01-07T18:06:40Z,88.65,9.26
+        """,
+    )
+    expect run_command(judging) == CommandResult {
+      stdout: """
+        ISS (line 1)
+          alt-az 4.627 ok
+          equatorial 0.570 ok
+          x-y 0.405 ok
+        alt-az keeps up with 1 of 1
+        equatorial keeps up with 1 of 1
+        x-y keeps up with 1 of 1
+
+        """,
+      stderr: warning("ISS (line 1)", 2),
+    }
+  })
+}
+
+test "two passes get a warning unless there's a blank line between them" with scenarios {
+  set_time_limit(120s)
+  setting = "ISS,2027-01-07T18:09:00Z,45,3\nISS,2027-01-07T18:10:00Z,50,0\n"
+  rising = "ISS,2027-01-07T19:35:00Z,290,0\nISS,2027-01-07T19:36:00Z,285,3\n"
+  with_tool(() => {
+    write_file("passes.csv", setting + rising)
+    expect run_command(judging) == CommandResult {
+      stdout: """
+        ISS (line 1)
+          alt-az 0.083 ok
+          equatorial 0.096 ok
+          x-y unreachable over
+            2027-01-07T18:45:24Z to 2027-01-07T18:45:26Z
+        alt-az keeps up with 1 of 1
+        equatorial keeps up with 1 of 1
+        x-y keeps up with 0 of 1
+
+        """,
+      stderr: warning("ISS (line 1)", 3),
+    }
+
+    write_file("passes.csv", setting + "\n" + rising)
+    expect run_command(judging) == CommandResult {
+      stdout: """
+        ISS (line 1)
+          alt-az 0.083 ok
+          equatorial 0.093 ok
+          x-y 0.083 ok
+        ISS (line 4)
+          alt-az 0.083 ok
+          equatorial 0.096 ok
+          x-y 0.084 ok
+        alt-az keeps up with 2 of 2
+        equatorial keeps up with 2 of 2
+        x-y keeps up with 2 of 2
+
+        """,
+    }
+  })
+}
