@@ -3,6 +3,7 @@ import server/scenarios {
   CommandResult, check_concurrent, main_host, read_file_bytes, run_command, set_disk_fault,
   write_file,
 }
+import ./pass_model { toward }
 
 fn with_tool(scene: fn()) {
   scenarios.run(main, autostart: false, files: [("taken", "a file")], scene)
@@ -424,5 +425,59 @@ test "two passes get a warning unless there's a blank line between them" with sc
 
         """,
     }
+  })
+}
+
+// A line of a file, by how far it is from the one before it, and in which direction.
+data Hop { length: Length, heading: u8, follows_comment: Bool }
+
+table Length | degrees: F64 {
+  still      | 0.0
+  short      | 3.0
+  just_under | 9.99999
+  just_over  | 10.00001
+  long       | 60.0
+  longest    | 179.0
+}
+
+data Track { azimuth: pass.Azimuth, elevation: dome.Elevation, first: Hop, more: List<Hop> }
+
+// Returns the azimuth and elevation at the end of a hop.
+fn after_hop(azimuth: F64, elevation: F64, hop: Hop) -> (F64, F64) {
+  (length, heading) = (hop.length.degrees.to_radians(), F64(hop.heading))
+  up = toward(azimuth, elevation + 90.0)
+  sideways = toward(azimuth + 90.0, 0.0)
+  end = toward(azimuth, elevation) * length.cos()
+    + (up * heading.cos() + sideways * heading.sin()) * length.sin()
+  (180.0 + (-end.x).atan2(-end.y).to_degrees(), end.z.atan2(end.x.hypot(end.y)).to_degrees())
+}
+
+test "each pass is warned of its first hop of more than 10°, anywhere on the sky" (
+  first: Track,
+  more: List<Track>,
+) with scenarios {
+  set_time_limit(120s)
+  var lines = List<Text>(), expected = ""
+  for index, track in [first] + more {
+    // A pass begins with a blank line or a new name, by turns.
+    name = "Sat {index / 2}"
+    if index % 2 == 1 { lines.push("") }
+    var azimuth: F64 = track.azimuth, elevation: F64 = track.elevation, far_line: Int? = none
+    lines.push("{name},{Moment.from_seconds(lines.size)},{azimuth},{elevation}")
+    heading = "{name} (line {lines.size})"
+    for hop in [track.first] + track.more {
+      if hop.follows_comment { lines.push("# A comment") }
+      (azimuth, elevation) = after_hop(azimuth, elevation, hop)
+      lines.push("{name},{Moment.from_seconds(lines.size)},{azimuth},{elevation}")
+      if far_line is none and hop.length.degrees > 10.0 { far_line = lines.size }
+    }
+
+    if far_line is some(line) { expected.add(warning(heading, line)) }
+  }
+
+  with_tool(() => {
+    write_file("passes.csv", lines.join("\n"))
+    ended = run_command(judging)
+    expect (ended.exit_code, ended.stderr) == (0, expected)
   })
 }
