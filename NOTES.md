@@ -24,6 +24,8 @@ None.
     maps are saved.
 14. The report is the same with or without `--plot`.
 15. A pixel of the dome that's in no dot keeps its color, and so does one that's red or white.
+16. A reported pass gets a warning exactly when two successive points are more than 10° apart. A
+    warning changes no report, map or exit code.
 
 ## Other rules
 - A celestial pole that's below the horizon is drawn as a keyhole if it's still within the horizon's
@@ -45,7 +47,9 @@ None.
 - Every picture shows the speed, limit and latitude that it was drawn for, the last to two places.
 - In a file of passes, tabs count as spaces, and a line of nothing else is blank. A `#` begins a
   comment only as a line's first character, and a byte-order mark at the top is ignored.
-- A line that isn't a comment has to be UTF-8. A name is printed just as it's given.
+- A line that isn't a comment has to be UTF-8. A name is printed just as it's given, in a warning
+  too.
+- Warnings come after the whole report. If they can't be written, the exit code is still 0.
 - Every day has 86,400 seconds, so `23:59:60` is refused, and an arc across a leap second is taken
   to be a second shorter than it is.
 - When a pass of one line is followed by a bad line, the pass is named if that line has four fields
@@ -55,7 +59,8 @@ None.
   on a whole second, the stretch ends when it starts.
 - What's within rounding error of a tie is treated as one. A rate that's halfway between two
   thousandths rounds up, a moment that's 0.0005° from a keyhole is reachable, a point that's 0.0005°
-  from opposite is refused, and a target that rises or sets on a whole second gains no extra one.
+  from opposite is refused, one that's 10° from the last gets no warning, and a target that rises or
+  sets on a whole second gains no extra one.
 - A stretch that ends in the last second of the year 9999 is rounded up to `10000-01-01T00:00:00Z`.
 - The pixel that's nearest to a line's azimuth and elevation is measured on the picture, and not as
   an angle on the sky. At the horizon it may be just outside the circle, and the dot is still

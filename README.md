@@ -68,6 +68,18 @@ above the horizon count, and a pass with none `never rises` and is left out of t
 motors. By its end the mount is behind, perhaps by half a turn, and the report doesn't say how long
 it takes to get back on target.
 
+### Lines that are far apart
+The file can't settle what happened between two lines. With too few, a pass can get a false `ok`, and
+two passes with no blank line between them can get a false `over`. So if a point is more than 10° on
+the sky from the one before it in its pass, even below the horizon, the report is followed by a
+warning on standard error. The two lines above get this one:
+
+    keyhole: warning: ISS (line 1): line 2 is more than 10 degrees from the point before it; add lines between them, or a blank line if a new pass begins there
+
+Each pass gets one at most, for its first such line. It doesn't change the report, the maps or the
+exit code. **Closer lines can still mislead near a keyhole,** where a slight bend in the real path
+makes a large difference to the rate.
+
 ## Plotting the passes
 With `--plot`, each line of the file whose elevation is 0 or more puts a pink dot on all three maps,
 and the legend gains a last row, `PASS POINT`. The dots aren't joined, so their spacing shows how
@@ -117,7 +129,9 @@ moments that are over, and printing the report are only tested.
 - A mount's stretches are in time order, and no two touch. Joining them adds no second.
 - An accepted file has a pass, and every pass has two points or more, at times that rise.
 - Maps are saved only once the file of passes has been accepted, and the report is printed only once
-  they're saved.
+  they're saved. No warning is printed until the report has been.
+- The line that's found for a warning is that of the pass's first point that's measured as far from
+  the one before it, and none is found only if there's no such point.
 
 Checked on every run, where a failure would be a crash:
 - No rate comes out unbounded outside a keyhole's pixel.
@@ -141,6 +155,8 @@ Only tested:
   and that a bad one is refused at its first fault.
 - That the report judges every pass, for the `--limit` and `--latitude` that were given, and that
   its text, `never rises` and totals are right.
+- That "far" is more than 10° on the sky, and that each line that's found is printed in a warning,
+  with the right name and numbers.
 - That the maps are byte for byte the same with `--passes` alone, and that 200,000 lines add a few
   seconds at most, plotted or not.
 - That a dot is centered on the nearest pixel, and that `--plot` doesn't change the report.

@@ -1,6 +1,7 @@
 // Reads the command line, saves one picture for each kind of mount, and reports on any real passes.
 import cli
 import io
+import unix { Stderr }
 import ./color_bar { ColorBar, Speed }
 import ./dome { Dome }
 import ./map_files
@@ -78,6 +79,7 @@ fn run(options: Options) -> u8 {
 
   claim before io.write_stdout(_) { save_maps returned _ }
   claim if result == 0 { save_maps returned _ and io.write_stdout never failed }
+  claim before Stderr.write(_) { io.write_stdout returned _ }
   claim never uses files except [files.read, save_maps]
   claim never uses Stdout except [io.write_stdout]
 
@@ -88,6 +90,9 @@ fn run(options: Options) -> u8 {
     io.write_stdout(report.write(given, options.latitude, options.limit)) catch e {
       return io.report(1, "keyhole: {e}")
     }
+
+    // This keeps a name just as the report has it. Losing a warning doesn't change the exit code.
+    _ = Stderr.write(report.warnings(given))
   }
 
   0

@@ -145,7 +145,8 @@ test "--passes prints a report, whatever the speed and radius, and changes no ma
   with_tool(() => {
     options = "maps --speed 0.004 --limit 5 --latitude 40 --radius 151"
     write_file("passes.csv", one_pass)
-    expect run_command("{options} --passes passes.csv") == CommandResult { stdout: one_report }
+    expect run_command("{options} --passes passes.csv")
+      == CommandResult { stdout: one_report, stderr: warning("ISS (line 1)", 2) }
     with_passes = saved_maps()
     expect run_command(options) == CommandResult {}
     expect saved_maps() == with_passes
@@ -193,7 +194,7 @@ test "a file of passes that can't be read is reported" with scenarios {
   })
 }
 
-test "no report is printed if the maps can't be saved" with scenarios {
+test "no report or warning is printed if the maps can't be saved" with scenarios {
   with_tool(() => {
     write_file("passes.csv", one_pass)
     write_file("maps", "a file")
@@ -238,16 +239,17 @@ test "--plot puts dots on all three maps, and doesn't change the report" with sc
   with_tool(() => {
     command = "maps --speed 1 --limit 5 --latitude 40 --passes passes.csv"
     write_file("passes.csv", crossing)
-    expect run_command("{command} --plot") == CommandResult { stdout: crossing_report }
+    printed = CommandResult { stdout: crossing_report, stderr: warning("ISS (line 1)", 2) }
+    expect run_command("{command} --plot") == printed
     expect pink_counts() == [3 * 9 + swatch_area(2); 3]
-    expect run_command(command) == CommandResult { stdout: crossing_report }
+    expect run_command(command) == printed
     expect pink_counts() == [0; 3]
   })
 }
 
 test "--plot has a dot for each line that's up, in every pass" with scenarios {
   set_time_limit(120s)
-  (options, file, printed, pink) = each(
+  (options, file, printed, warned, pink) = each(
     (
       "--latitude 40 --radius 150",
       """
@@ -265,6 +267,7 @@ test "--plot has a dot for each line that's up, in every pass" with scenarios {
         x-y keeps up with 1 of 1
 
         """,
+      warning("Rising (line 1)", 3),
       4 + 9 + swatch_area(1),
     ),
     (
@@ -281,6 +284,7 @@ test "--plot has a dot for each line that's up, in every pass" with scenarios {
         x-y keeps up with 0 of 0
 
         """,
+      warning("Hidden (line 1)", 2),
       swatch_area(1),
     ),
     (
@@ -308,13 +312,14 @@ test "--plot has a dot for each line that's up, in every pass" with scenarios {
         x-y keeps up with 1 of 2
 
         """,
+      warning("Fast (line 1)", 2),
       3 * 25 + swatch_area(2),
     ),
   )
   with_tool(() => {
     write_file("passes.csv", file)
     expect run_command("maps --speed 1 --limit 5 {options} --passes passes.csv --plot")
-      == CommandResult { stdout: printed }
+      == CommandResult { stdout: printed, stderr: warned }
     expect pink_counts() == [pink; 3]
   })
 }

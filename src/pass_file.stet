@@ -57,6 +57,7 @@ fn Reader.add(edit self, number: Int, line: [u8]) {
   // The last pass ends before the other fields are read, since a fault of its own would be earlier.
   if @open is some(open) and open.name != name { @end_pass() }
   point = Point(
+    number,
     parse_time(when) else fail Refusal.bad_line(number, :bad_time),
     parse_azimuth(azimuth) else fail Refusal.bad_line(number, :bad_azimuth),
     parse_elevation(elevation) else fail Refusal.bad_line(number, :bad_elevation),

@@ -96,7 +96,7 @@ test "no label is cut off, or runs into another or the sky" {
 }
 
 fn pass_through(angles: [(Azimuth, Elevation)]) -> Pass {
-  points = angles.map(((azimuth, elevation)) => Point(Moment.epoch(), azimuth, elevation))
+  points = angles.map(((azimuth, elevation)) => Point(1, Moment.epoch(), azimuth, elevation))
   Pass { name: "A", line: 1, points }
 }
 

@@ -3,7 +3,7 @@ import ./dome { Elevation, Radius }
 import ./pass { Azimuth }
 
 fn point_at(azimuth: Azimuth, elevation: Elevation) -> Point {
-  Point(Moment.epoch(), azimuth, elevation)
+  Point(1, Moment.epoch(), azimuth, elevation)
 }
 
 test "a dot is centered on the nearest pixel, with north at the top and east on the left" {

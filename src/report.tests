@@ -198,3 +198,72 @@ test "the totals end the report even if no pass rises" {
 
     """
 }
+
+fn warnings_on(file: Str) -> Text { warnings(pass_file.parse(file)) }
+
+const advice = " is more than 10 degrees from the point before it; "
+  + "add lines between them, or a blank line if a new pass begins there\n"
+
+test "a pass is warned of once, at the first line that's more than 10° on" {
+  file = """
+    Drone,2027-01-07T18:00:00Z,120,20
+    Drone,2027-01-07T18:00:10Z,120,30
+    # just over
+    Drone,2027-01-07T18:00:20Z,120,40.001
+    Drone,2027-01-07T18:00:40Z,120,60
+    """
+  expect report_on(file, 40.0, 5) == """
+    Drone (line 1)
+      alt-az 1.000 ok
+      equatorial 0.765 ok
+      x-y 1.111 ok
+    alt-az keeps up with 1 of 1
+    equatorial keeps up with 1 of 1
+    x-y keeps up with 1 of 1
+
+    """
+  expect warnings_on(file) == "keyhole: warning: Drone (line 1): line 4{advice}"
+}
+
+test "the 10° are measured on the sky, and below the horizon too" {
+  file = """
+    High,2027-01-07T18:00:00Z,100,86
+    High,2027-01-07T18:00:30Z,190,86
+    Hidden,2027-01-07T20:00:00Z,100,-10
+    Hidden,2027-01-07T20:01:00Z,120,-5
+    """
+  expect report_on(file, 40.0, 5) == """
+    High (line 1)
+      alt-az 3.817 ok
+      equatorial 0.207 ok
+      x-y 0.155 ok
+    Hidden (line 3)
+      never rises
+    alt-az keeps up with 1 of 1
+    equatorial keeps up with 1 of 1
+    x-y keeps up with 1 of 1
+
+    """
+  expect warnings_on(file) == "keyhole: warning: Hidden (line 3): line 4{advice}"
+}
+
+// Angles are in tenths of a degree, and `extra` is degrees that are added to the second elevation.
+fn is_warned(from: (Int, Int), to: (Int, Int), extra: F64 = 0.0) -> Bool {
+  first = "A,2027-01-07T18:00:00Z,{F64(from.0 % 3600) / 10.0},{F64(from.1) / 10.0}\n"
+  second = "A,2027-01-07T18:00:01Z,{F64(to.0 % 3600) / 10.0},{F64(to.1) / 10.0 + extra}\n"
+  not warnings_on(first + second).is_empty()
+}
+
+test "exactly 10° gets no warning, wherever it is, and a billionth of a degree more does" {
+  for azimuth in 0..3600 {
+    expect not is_warned((azimuth, 0), (azimuth + 100, 0))
+
+    // Across the zenith, and then straight up.
+    down = azimuth % 99 + 1
+    expect not is_warned((azimuth, 900 - down), (azimuth + 1800, 800 + down))
+    expect is_warned((azimuth, 900 - down), (azimuth + 1800, 800 + down), -1e-9)
+    elevation = azimuth % 1700 - 900
+    expect not is_warned((azimuth, elevation), (azimuth, elevation + 100))
+    expect is_warned((azimuth, elevation), (azimuth, elevation + 100), 1e-9)
+  }
+}

@@ -6,8 +6,9 @@ import ./pass_model { Line }
 
 // Judges points that are given as (second, azimuth, elevation), at latitude 40.
 fn outcome(kind: Kind, limit: Speed, lines: [(Int, F64, F64)]) -> Text {
-  points =
-    lines.map(((second, az, el)) => Point(Moment.from_seconds(second), Azimuth(az), Elevation(el)))
+  points = lines.map(
+    ((second, az, el)) => Point(1, Moment.from_seconds(second), Azimuth(az), Elevation(el))
+  )
   track = Pass { name: "A", line: 1, points }
   if not track.rises() { return "none" }
   found = judge(track, Mount(kind, 40.0), limit)
@@ -65,9 +66,14 @@ test "an arc between round numbers gets the same verdict when it's flown backwar
   (first, last) = (Moment.epoch(), Moment.from_seconds(seconds))
   for a in places {
     for b in places {
-      forward = Pass { name: "A", line: 1, points: [Point(first, a.0, a.1), Point(last, b.0, b.1)] }
+      forward = Pass {
+        name: "A",
+        line: 1,
+        points: [Point(1, first, a.0, a.1), Point(2, last, b.0, b.1)],
+      }
+
       if forward.points[0].is_opposite(forward.points[1]) { continue }
-      backward = Pass { ..forward, points: [Point(first, b.0, b.1), Point(last, a.0, a.1)] }
+      backward = Pass { ..forward, points: [Point(1, first, b.0, b.1), Point(2, last, a.0, a.1)] }
       (there, back) = (judge(forward, mount, limit), judge(backward, mount, limit))
       mirrored =
         back.stretches.map(over => Stretch { start: seconds - over.end, end: seconds - over.start })
@@ -114,7 +120,7 @@ test "a verdict agrees with the slow model" (seed: u64, kind: Kind) {
   var ms = 0, points = List<Point>(), lines = List<Line>()
   for (azimuth, elevation) in places {
     ms += (10.0).pow(between(edit rng, 2.0, 6.0)).to_int_clamped()
-    points.push(Point(Moment.from_ms(ms), Azimuth(azimuth), Elevation(elevation)))
+    points.push(Point(1, Moment.from_ms(ms), Azimuth(azimuth), Elevation(elevation)))
     lines.push(Line { ms, azimuth, elevation })
   }
 

@@ -15,9 +15,10 @@ OPTIONS = ["maps", "--speed", "1", "--limit", "5", "--latitude", "40", "--passes
 
 
 def run(*options):
-    """Returns the report, the three maps and the processor time that they took."""
+    """Returns the report and its warnings, the three maps and the processor time that they took."""
     before = resource.getrusage(resource.RUSAGE_CHILDREN).ru_utime
-    report = subprocess.check_output([os.environ["PROGRAM"], *OPTIONS, *options])
+    command = [os.environ["PROGRAM"], *OPTIONS, *options]
+    report = subprocess.check_output(command, stderr=subprocess.STDOUT)
     seconds = resource.getrusage(resource.RUSAGE_CHILDREN).ru_utime - before
     return report, [open(f"maps/{name}.ppm", "rb").read() for name in NAMES], seconds
 
