@@ -2,6 +2,7 @@
 """Runs the built program, $PROGRAM, on files of passes that are reached through symbolic links."""
 import glob
 import os
+import shutil
 import subprocess
 
 OPTIONS = ["--speed", "1", "--limit", "5", "--latitude", "40", "--radius", "150"]
@@ -46,3 +47,58 @@ for file in ["tonight.csv", "linked/jan7.csv"]:
     assert run("night", "maps", file) == accepted
     ended = run("night", ".", file)
     assert ended == refusal(file), ended
+
+# Every kind of link, with each way to name the folder. A file is refused just when a link in the
+# maps' folder leads it out of there.
+os.makedirs("night/old")
+shutil.copy("jan7.csv", "night/old/jan6.csv")
+os.symlink("night", "alias")
+os.symlink("jan7.csv", "latest.csv")
+for name, target in {
+    "absolute-out.csv": f"{TOP}/jan7.csv",
+    "twice-out.csv": "tonight.csv",
+    "gone.csv": "../missing.csv",
+    "old/out.csv": "../../jan7.csv",
+    "parent": "..",
+    "in.csv": "old/jan6.csv",
+    "absolute-in.csv": f"{TOP}/night/old/jan6.csv",
+    "out-and-in.csv": "../night/in.csv",
+    "alias-in.csv": f"{TOP}/alias/old/jan6.csv",
+    "old/in.csv": "../in.csv",
+    "archive": "old",
+}.items():
+    os.symlink(target, f"night/{name}")
+
+paths = glob.glob("night/*.csv") + glob.glob("night/*/*.csv") + ["night/parent/night/in.csv"]
+names = [os.path.relpath(path, "night") for path in paths]
+for start, folder, prefix in [
+    ("night", ".", ""),
+    ("night", "./.", "../night/"),
+    ("night", ".", f"{TOP}/night/"),
+    (".", "night/", "./night//"),
+    (".", "alias", "alias/"),
+    (".", f"{TOP}/alias", f"{TOP}/alias/"),
+    ("night/old", "..", "../"),
+]:
+    for name in names:
+        is_inside = os.path.realpath(f"night/{name}").startswith(os.path.realpath("night") + "/")
+        ended = run(start, folder, prefix + name)
+        assert ended == (accepted if is_inside else refusal(prefix + name)), (folder, name, ended)
+
+# A link that's right in the folder is found even if the two paths have nothing in common.
+for folder in [f"{TOP}/night", "../alias"]:
+    assert run("night", folder, "tonight.csv") == refusal("tonight.csv")
+
+# A link elsewhere is followed, even if one in the maps' folder has the same name.
+os.symlink("jan7.csv", "tonight.csv")
+os.symlink("predictions", "linked")
+for file in ["latest.csv", "tonight.csv", "linked/jan7.csv"]:
+    assert run(".", "night", file) == run(".", f"{TOP}/night", file) == accepted
+
+# The runtime has its say first if the way to the link can't be seen, but the advice is still given.
+code, printed, errors, maps = run("night", f"{TOP}/night", "linked/jan7.csv")
+assert (code, printed, errors.splitlines(keepends=True)[-1], maps) == refusal("linked/jan7.csv")
+
+os.symlink("loop.csv", "night/loop.csv")
+looped = 'keyhole: "loop.csv": the path or the operation is invalid\n'
+assert run("night", ".", "loop.csv") == (2, "", looped, 0)
