@@ -1,7 +1,14 @@
 # Notes
 
 ## Open questions about the spec
-None.
+- **May the refusal of a linked file of passes sometimes have a second line?** The ticket wants just
+  one. But Stet's runtime prints a line of its own, beginning `Limits:`, for every read that it
+  denies, and the program can't look outside the maps' folder to foresee them all. That line still
+  comes first in these cases, and only wider access would stop it:
+  - The file's path doesn't begin as the folder's does, and the link is a folder on the way, as in
+    `keyhole "$PWD" … --passes linked/jan7.csv`.
+  - The file's path doesn't spell out the link's place in the folder, as when another link leads to it.
+  - The folder has a file with the same name as the link's target.
 
 ## Rules that must always hold
 1. A pixel is sky exactly when its center lies within the dome's circle. Outside it, only the
@@ -26,6 +33,7 @@ None.
 15. A pixel of the dome that's in no dot keeps its color, and so does one that's red or white.
 16. A reported pass gets a warning exactly when two successive points are more than 10° apart. A
     warning changes no report, map or exit code.
+17. The program has access to nothing but the folder and the file of passes that are named.
 
 ## Other rules
 - A celestial pole that's below the horizon is drawn as a keyhole if it's still within the horizon's
@@ -44,6 +52,8 @@ None.
   it exchanges the files. Then some or all of the three may be missing.
 - A run that's killed can leave hidden drafts, such as `.x-y.ppm.draft`. The next run removes them.
 - If a map's name is taken by a read-only file, a link, a folder or a pipe, no map is replaced.
+- A link in the maps' folder that leads out, and then back in by another link, is refused as a file
+  of passes too, unless the path out there ends in the file's own place in the folder.
 - Every picture shows the speed, limit and latitude that it was drawn for, the last to two places.
 - In a file of passes, tabs count as spaces, and a line of nothing else is blank. A `#` begins a
   comment only as a line's first character, and a byte-order mark at the top is ignored.

@@ -22,6 +22,11 @@ The old ones stay until all three new ones are written, so the disk needs room f
 It exits with 2 for a bad option, or a file of passes that can't be read, has no pass or has a bad
 line. Then no map is touched. It exits with 1 if a map can't be saved or the report can't be printed.
 
+**A symbolic link in the maps' folder can't lead the file of passes out of that folder,** whether the
+link is the file itself or a folder on the way to it. The program may only use the folder and the file
+that you name, so it exits with 2 and asks for the file's real path. Give that, or save the maps
+somewhere else. Links that are outside the maps' folder, or stay within it, are followed.
+
 ## Reading a map
 You're looking straight up, so north is at the top and **east is on the left**. Elevation falls
 evenly from the middle to the rim, and the ruler gives it along the line from N to S. Each pixel
@@ -146,6 +151,7 @@ Only tested:
 - All the lettering, which the tests read back from the pixels: the legend against the dome's
   colors, the ring and the ruler against the dome's directions, and the title and caption.
 - The PPM's header, reading the options, the exit codes, and that each map goes in its mount's file.
+- That the folder may end in `/.`, and which links are refused.
 - That a full disk or a read-only map leaves the old maps whole, and that a folder holds the maps of
   just one run after a kill, a power cut, a disk error or two runs at once.
 - That every moment that's over is inside a stretch, and that none needs more than the peak. Verdicts

@@ -4,6 +4,7 @@ import io
 import unix { Stderr }
 import ./color_bar { ColorBar, Speed }
 import ./dome { Dome }
+import ./links
 import ./map_files
 import ./mount { Kind, Latitude, Mount }
 import ./pass { Pass }
@@ -61,7 +62,9 @@ fn save_maps(options: Options, folder: Path, plotted: [Pass]?) {
   })
 }
 
-fn read_passes(file: cli.File?) -> List<Pass>? { pass_file.parse(io.read((try file).path())) }
+fn read_passes(options: Options) -> List<Pass>? {
+  pass_file.parse(links.read(try options.passes, options.folder))
+}
 
 fn run(options: Options) -> u8 {
   // No map is touched until any passes are accepted, and no report comes before the maps.
@@ -83,7 +86,7 @@ fn run(options: Options) -> u8 {
   claim never uses files except [files.read, save_maps]
   claim never uses Stdout except [io.write_stdout]
 
-  passes = read_passes(options.passes) catch e { return io.report(2, "keyhole: {e}") }
+  passes = read_passes(options) catch e { return io.report(2, "keyhole: {e}") }
   plotted: [Pass]? = if options.plot and passes is some(given) { given } else { none }
   save_maps(options, options.folder.path(), plotted) catch e { return io.report(1, "keyhole: {e}") }
   if passes is some(given) {

@@ -1,4 +1,5 @@
 // These tests run the real main on a simulated machine.
+import file_details
 import server/scenarios {
   CommandResult, check_concurrent, main_host, read_file_bytes, run_command, set_disk_fault,
   write_file,
@@ -191,6 +192,15 @@ test "a file of passes that can't be read is reported" with scenarios {
     expect run_command(judging)
       == CommandResult { exit_code: 2, stderr: "keyhole: \"passes.csv\": no such file or folder\n" }
     expect saved_maps().all(map => map is none)
+  })
+}
+
+test "a file of passes that the user may not read isn't taken for a link" with scenarios {
+  with_tool(() => {
+    write_file("passes.csv", one_pass)
+    main_host().run_function(() => file_details.chmod("passes.csv", 0) catch e { panic("{e}") })
+    expect run_command(judging)
+      == CommandResult { exit_code: 2, stderr: "keyhole: \"passes.csv\": access is denied\n" }
   })
 }
 

@@ -85,9 +85,10 @@ for start, folder, prefix in [
         ended = run(start, folder, prefix + name)
         assert ended == (accepted if is_inside else refusal(prefix + name)), (folder, name, ended)
 
-# A link that's right in the folder is found even if the two paths have nothing in common.
+# A file that's a link itself is found even if the two paths have nothing in common.
 for folder in [f"{TOP}/night", "../alias"]:
-    assert run("night", folder, "tonight.csv") == refusal("tonight.csv")
+    for file in ["tonight.csv", "old/out.csv"]:
+        assert run("night", folder, file) == refusal(file)
 
 # A link elsewhere is followed, even if one in the maps' folder has the same name.
 os.symlink("jan7.csv", "tonight.csv")
