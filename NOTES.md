@@ -7,7 +7,8 @@
   comes first in these cases, and only wider access would stop it:
   - The file's path doesn't begin as the folder's does, and the link is a folder on the way, as in
     `keyhole "$PWD" … --passes linked/jan7.csv`.
-  - The file's path doesn't spell out the link's place in the folder, as when another link leads to it.
+  - The file's path doesn't spell out the link's place in the folder, as when another link leads
+    to it.
   - The folder has a file with the same name as the link's target.
 
 ## Rules that must always hold

@@ -25,7 +25,8 @@ line. Then no map is touched. It exits with 1 if a map can't be saved or the rep
 **A symbolic link in the maps' folder can't lead the file of passes out of that folder,** whether the
 link is the file itself or a folder on the way to it. The program may only use the folder and the file
 that you name, so it exits with 2 and asks for the file's real path. Give that, or save the maps
-somewhere else. Links that are outside the maps' folder, or stay within it, are followed.
+somewhere else. Links that are outside the maps' folder, or stay within it, are followed. The
+refusal can come after a line that begins with `Limits:`, whose advice you can ignore.
 
 ## Reading a map
 You're looking straight up, so north is at the top and **east is on the left**. Elevation falls
@@ -108,8 +109,9 @@ Proved, for every picture that's drawn:
   the circle, apart from its red and white pixels. Without it there are no dots. That the square is
   in the right place is only tested.
 - A faster rate never falls in a lower band, and no two bands share a color.
-- A sky pixel, dotted or not, is red exactly when its rate is at or above the motor limit. No rate is
-  below the pass's own speed, so a pass that's at the limit is never shown as within reach.
+- A sky pixel, dotted or not, is red exactly when its rate is at or above the motor limit and it holds
+  no keyhole. No rate is below the pass's own speed, so a pass that's at the limit is never shown as
+  within reach.
 - A sky pixel, dotted or not, is white exactly when it holds a keyhole: the zenith on the
   altitude-azimuth map, the top and bottom of the circle on the X-Y map, or a celestial pole on the
   equatorial map. A pole is placed to within 0.0001 of a pixel.
