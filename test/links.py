@@ -96,9 +96,29 @@ os.symlink("predictions", "linked")
 for file in ["latest.csv", "tonight.csv", "linked/jan7.csv"]:
     assert run(".", "night", file) == run(".", f"{TOP}/night", file) == accepted
 
-# The runtime has its say first if the way to the link can't be seen, but the advice is still given.
-code, printed, errors, maps = run("night", f"{TOP}/night", "linked/jan7.csv")
-assert (code, printed, errors.splitlines(keepends=True)[-1], maps) == refusal("linked/jan7.csv")
+# The runtime has its say first if the way to the link can't be seen, or if the link's target is
+# named like one of the folder's own files. The advice is still given.
+shutil.copy("jan7.csv", "jan6.csv")
+os.symlink("../../jan6.csv", "night/old/namesake.csv")
+os.symlink("night/tonight.csv", "relay.csv")
+for start, folder, file in [
+    ("night", f"{TOP}/night", "linked/jan7.csv"),
+    (".", "night", "relay.csv"),
+    ("night/old", ".", "namesake.csv"),
+]:
+    code, printed, errors, maps = run(start, folder, file)
+    runtime, advice = errors.splitlines(keepends=True)
+    assert runtime.startswith("Limits: ") and (code, printed, advice, maps) == refusal(file), file
+
+# A link that leads out, and back in by a second link, looks like one that stays out.
+os.symlink("night/old/jan6.csv", "back.csv")
+os.symlink("../back.csv", "night/round-trip.csv")
+assert run("night", ".", "round-trip.csv") == refusal("round-trip.csv")
+
+# The way to the maps' folder can't go through one that's missing.
+code, printed, errors, maps = run(".", "missing/../night", "jan7.csv")
+assert (code, printed, maps) == (1, "", 0) and not glob.glob("night/*.ppm")
+assert errors.endswith('keyhole: "missing/../night": access is denied\n'), errors
 
 os.symlink("loop.csv", "night/loop.csv")
 looped = 'keyhole: "loop.csv": the path or the operation is invalid\n'
