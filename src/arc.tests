@@ -1,9 +1,10 @@
 import vectors { vec3 }
 import ./dome { Elevation }
 import ./pass { Azimuth }
+import ./samples { point_at }
 
 fn arc(from: (Azimuth, Elevation), to: (Azimuth, Elevation), seconds: Int) -> Arc {
-  Arc(Point(1, Moment.epoch(), from.0, from.1), Point(2, Moment.from_seconds(seconds), to.0, to.1))
+  Arc(point_at(from.0, from.1), point_at(to.0, to.1, ms: 1000 * seconds))
 }
 
 fn is_near(a: Vec3<F64>, b: Vec3<F64>) -> Bool { (a - b).length() < 1e-14 }
@@ -45,7 +46,7 @@ test "a target that rises or sets on a whole second does so exactly" {
 
 test "an arc is split where it's nearest to an axis, and where it's farthest" {
   across = arc((0.0, 10.0), (180.0, 10.0), 160)
-  pole = Point(1, Moment.epoch(), 0.0, 40.0).direction * each(1.0, -1.0)
+  pole = point_at(0.0, 40.0).direction * each(1.0, -1.0)
   ends = across.split_around(Part { from: 0.0, to: 160_000.0 }, pole).map(piece => piece.to.round())
   expect ends == [30_000.0, 120_000.0, 160_000.0]
 
@@ -54,8 +55,7 @@ test "an arc is split where it's nearest to an axis, and where it's farthest" {
 }
 
 test "a part is rounded outward to whole seconds, before 1970 too" {
-  early =
-    Arc(Point(1, Moment.from_ms(-2250), 0.0, 10.0), Point(2, Moment.from_seconds(5), 0.0, 20.0))
+  early = Arc(point_at(0.0, 10.0, ms: -2250), point_at(0.0, 20.0, ms: 5000))
   expect early.whole_seconds(Part { from: 250.0, to: 3250.0 }) == Stretch { start: -2, end: 1 }
   expect early.whole_seconds(Part { from: 249.9, to: 3250.1 }) == Stretch { start: -3, end: 2 }
   expect early.elapsed_at(1) == 3250.0

@@ -5,6 +5,7 @@ import server/scenarios {
   write_file,
 }
 import ./pass_model { toward }
+import ./samples { map_of }
 
 fn with_tool(scene: fn()) {
   scenarios.run(main, autostart: false, files: [("taken", "a file")], scene)
@@ -15,13 +16,7 @@ test "each mount's map is saved under its own name" with scenarios {
     expect run_command("a/b --speed 1.5 --limit 4 --latitude -33.9 --radius 150")
       == CommandResult {}
     for (kind, name) in [(Kind.alt_az, "alt-az"), (:equatorial, "equatorial"), (:x_y, "x-y")] {
-      map = SkyMap {
-        mount: Mount(kind, -33.9),
-        dome: Dome { radius: 150 },
-        speed: 1.5,
-        bar: ColorBar(1.5, 4),
-      }
-
+      map = map_of(kind, -33.9, 1.5, 4, radius: 150)
       expect read_file_bytes("a/b/{name}.ppm") == picture.draw(map).image.to_ppm()
     }
   })

@@ -1,10 +1,6 @@
 import math { pi, tau }
 import ./dome { Offset }
-
-fn toward(azimuth: F64, elevation: F64) -> Vec3<F64> {
-  (az, el) = (azimuth.to_radians(), elevation.to_radians())
-  vec3(el.cos() * az.sin(), el.cos() * az.cos(), el.sin())
-}
+import ./pass_model { toward }
 
 fn gain_at(kind: Kind, latitude: Latitude, azimuth: F64, elevation: F64) -> F64 {
   Mount(kind, latitude).peak_gain(toward(azimuth, elevation)) else panic("that isn't a keyhole")

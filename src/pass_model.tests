@@ -1,5 +1,6 @@
-// A slow model of the ticket's rules, which shares no geometry with the program. It samples each
-// arc finely, homes in on every summit and every edge, and rounds what it finds.
+// A slow model of README.md's rules for judging a real pass, which shares no geometry with the
+// program. It samples each arc finely, homes in on every summit and every edge, and rounds what it
+// finds.
 import vectors { Vec3, vec3 }
 import ./mount { Kind }
 

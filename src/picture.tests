@@ -1,29 +1,20 @@
-import ./color_bar { ColorBar, Speed }
+import ./color_bar { Speed }
 import ./dome { Elevation, Offset, Radius }
-import ./mount { Kind, Latitude, Mount }
-import ./pass { Azimuth, Point }
+import ./mount { Kind, Latitude }
+import ./pass { Azimuth }
 import ./reader { Entry, read_labels, read_legend }
+import ./samples { map_of, pass_through, point_at }
 
-fn map_of(
-  kind: Kind,
-  latitude: Latitude,
-  speed: Speed,
-  limit: Speed,
-  radius: Radius = min_radius,
-) -> SkyMap {
-  SkyMap { mount: Mount(kind, latitude), dome: Dome { radius }, speed, bar: ColorBar(speed, limit) }
-}
-
-expect caption_for(map_of(:x_y, -33.9, 1.5, 4))
+expect caption_for(map_of(:x_y, -33.9, 1.5, 4, min_radius))
   == "PEAK AXIS SPEED FOR A PASS AT 1.500°/S - LOOKING UP FROM LATITUDE 33.90°S"
 
-expect caption_for(map_of(:x_y, 51.477, 1, 4)).ends_with(" 51.48°N")
+expect caption_for(map_of(:x_y, 51.477, 1, 4, min_radius)).ends_with(" 51.48°N")
 
 // Drawing outside the canvas, or a character that the font lacks, would panic.
 test "the longest and the shortest labels fit" {
   speed: Speed = each(0.001, 9_223_372_036_854_775.807)
   limit: Speed = each(0.001, 9_223_372_036_854_775.807)
-  picture = draw(map_of(each(Kind.all), -90.0, speed, limit))
+  picture = draw(map_of(each(Kind.all), -90.0, speed, limit, min_radius))
   expect picture.image.rows.all(row => row.last() == color.background)
 }
 
@@ -33,7 +24,7 @@ test "a picture is headed by its own mount, speed and latitude" {
     (:equatorial, "EQUATORIAL MOUNT"),
     (:x_y, "X-Y MOUNT"),
   )
-  labels = read_labels(draw(map_of(kind, -33.9, 1.5, 4)).image, 1)
+  labels = read_labels(draw(map_of(kind, -33.9, 1.5, 4, min_radius)).image, 1)
   expect labels[..2].map(label => label.text)
     == [title, "PEAK AXIS SPEED FOR A PASS AT 1.500°/S - LOOKING UP FROM LATITUDE 33.90°S"]
 }
@@ -64,12 +55,12 @@ fn expect_true_legend(map: SkyMap) {
 test "a picture's legend gives the rate of every pixel of its dome" {
   expect_true_legend(
     each(
-      map_of(:alt_az, 40.0, 1, 5),
-      map_of(:equatorial, -33.9, 0.25, 40),
+      map_of(:alt_az, 40.0, 1, 5, min_radius),
+      map_of(:equatorial, -33.9, 0.25, 40, min_radius),
       map_of(:x_y, 0.0, 1.5, 4, 301),
-      map_of(:equatorial, 90.0, 0.004, 0.006),
-      map_of(:alt_az, 40.0, 3, 3),
-      map_of(:x_y, 40.0, 7, 3),
+      map_of(:equatorial, 90.0, 0.004, 0.006, min_radius),
+      map_of(:alt_az, 40.0, 3, 3, min_radius),
+      map_of(:x_y, 40.0, 7, 3, min_radius),
     )
   )
 }
@@ -81,7 +72,7 @@ test "a picture's legend is true for any speed, limit and site" (
   limit: Speed,
 ) {
   set_time_limit(120s)
-  expect_true_legend(map_of(kind, latitude, speed, limit))
+  expect_true_legend(map_of(kind, latitude, speed, limit, min_radius))
 }
 
 // The lettering steps up at each multiple of 150, so the layout is tightest there and just below.
@@ -95,9 +86,8 @@ test "no label is cut off, or runs into another or the sky" {
   expect labels.size == 2 + 12 + 14 + if speed == 0.001 { 15 } else { 3 }
 }
 
-fn pass_through(angles: [(Azimuth, Elevation)]) -> Pass {
-  points = angles.map(((azimuth, elevation)) => Point(1, Moment.epoch(), azimuth, elevation))
-  Pass { name: "A", line: 1, points }
+fn pass_of(angles: [(Azimuth, Elevation)]) -> Pass {
+  pass_through(angles.map(((azimuth, elevation)) => point_at(azimuth, elevation)))
 }
 
 test "the legend's row for dots fits, and is there even if no pass rises" {
@@ -105,7 +95,7 @@ test "the legend's row for dots fits, and is there even if no pass rises" {
   map = map_of(:alt_az, -90.0, each(0.001, 5), 5, radius)
   plain = draw(map).image
   plain_labels = read_labels(plain, radius / min_radius)
-  plotted = draw(map, [pass_through([(100.0, -10.0), (120.0, -0.001)])]).image
+  plotted = draw(map, [pass_of([(100.0, -10.0), (120.0, -0.001)])]).image
   labels = read_labels(plotted, radius / min_radius)
 
   expect labels.size == plain_labels.size + 1
@@ -120,9 +110,9 @@ test "dots change only the sky near their points, and never a red or white pixel
   second: List<(Azimuth, Elevation)>,
 ) {
   set_time_limit(120s)
-  map = map_of(kind, 40.0, 1, if has_wide_red { 1.2 } else { 5 })
+  map = map_of(kind, 40.0, 1, if has_wide_red { 1.2 } else { 5 }, min_radius)
   plain = draw(map)
-  plotted = draw(map, [pass_through(first), pass_through(second)])
+  plotted = draw(map, [pass_of(first), pass_of(second)])
 
   // A pixel is in a dot if it's within a pixel and a half of a point. A tie may go either way.
   var may_be_pink = Set<(Int, Int)>(), must_be_pink = Set<(Int, Int)>()

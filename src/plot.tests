@@ -1,10 +1,7 @@
 import ./color { Color }
 import ./dome { Elevation, Radius }
 import ./pass { Azimuth }
-
-fn point_at(azimuth: Azimuth, elevation: Elevation) -> Point {
-  Point(1, Moment.epoch(), azimuth, elevation)
-}
+import ./samples { pass_through, point_at }
 
 test "a dot is centered on the nearest pixel, with north at the top and east on the left" {
   (point, right, up) = each(
@@ -57,7 +54,7 @@ fn painted(
   var before = Canvas(2 * radius + 1, 2 * radius + 1, color.background)
   before.set(radius, radius, middle)
   var image = copy before
-  paint(edit image, Dome { radius }, [Pass { name: "A", line: 1, points }], radius, radius)
+  paint(edit image, Dome { radius }, [pass_through(points)], radius, radius)
 
   var changed = List<(Int, Int)>()
   for y, row in image.rows {

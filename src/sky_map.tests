@@ -1,18 +1,12 @@
 import ./dome { Radius }
 import ./mount { Kind, Latitude }
+import ./samples { map_of }
 
-// At one pixel to the degree.
-fn map_of(kind: Kind, latitude: Latitude, speed: Speed, limit: Speed) -> SkyMap {
-  SkyMap {
-    mount: Mount(kind, latitude),
-    dome: Dome { radius: 90 },
-    speed,
-    bar: ColorBar(speed, limit),
-  }
-}
+// The radius at which a pixel is a degree.
+const by_degrees = 90
 
 test "rates are rounded to the nearest thousandth" {
-  map = map_of(:alt_az, 40.0, 1, 5)
+  map = map_of(:alt_az, 40.0, 1, 5, by_degrees)
   expect map.demand(Pixel { right: 0, up: 90 }) == :finite(1)
   expect map.demand(Pixel { right: -45, up: 0 }) == :finite(1.414)
   expect map.demand(Pixel { right: 1, up: 0 }) == :finite(57.299)
@@ -20,14 +14,14 @@ test "rates are rounded to the nearest thousandth" {
 }
 
 test "rounding error doesn't hide a rate that's exactly at the limit" {
-  map = map_of(:alt_az, 40.0, 1, 2)
+  map = map_of(:alt_az, 40.0, 1, 2, by_degrees)
   (right, up) = each((0, 30), (30, 0), (-18, 24), (24, -18))
   pixel = Pixel { right: Offset(right), up: Offset(up) }
   expect map.bar.color(map.demand(pixel)) == color.limit
 }
 
 test "a rate too large to count gets the limit color" {
-  map = map_of(:alt_az, 40.0, 9_000_000_000_000_000, Speed(Rate.units(Int.max_value())))
+  map = map_of(:alt_az, 40.0, 9_000_000_000_000_000, Speed(Rate.units(Int.max_value())), by_degrees)
   expect map.bar.color(map.demand(Pixel { right: 1, up: 0 })) == color.limit
 }
 
@@ -49,7 +43,7 @@ fn model_rate(kind: Kind, latitude: F64, speed: F64, right: Int, up: Int) -> F64
 test "the whole dome matches the closed formula, apart from its keyholes" {
   kind = each(Kind.all)
   latitude: Latitude = each(-90.0, -33.9, 0.0, 1e-300, 0.6, 40.0, 51.5, 89.9)
-  map = map_of(kind, latitude, 1.5, 5)
+  map = map_of(kind, latitude, 1.5, 5, by_degrees)
   var keyholes = 0
   for right in -90..=90 {
     for up in -90..=90 {
@@ -76,7 +70,7 @@ test "the whole dome matches the closed formula, apart from its keyholes" {
 fn sketch(kind: Kind) -> List<Text> {
   blank = Color { red: 0, green: 0, blue: 0 }
   var image = Canvas(10, 9, blank)
-  SkyMap { ..map_of(kind, 45.0, 1, 2), dome: Dome { radius: 4 } }.paint(edit image, 5, 4)
+  map_of(kind, 45.0, 1, 2, radius: 4).paint(edit image, 5, 4)
   image.rows.map(
     row => row
       .map(c => {
@@ -111,7 +105,7 @@ test "painting covers the sky and nothing else" {
 // `demand` panics if a rate is unbounded outside a keyhole's pixel. All the keyholes are on the
 // meridian, so this walks down it and the columns beside it.
 fn expect_keyholes_alone_are_unbounded(kind: Kind, latitude: Latitude, radius: Radius) {
-  map = SkyMap { ..map_of(kind, latitude, 1, 5), dome: Dome { radius } }
+  map = map_of(kind, latitude, 1, 5, radius)
   var keyholes = 0
   for up in -radius..=radius {
     for right in -1..=1 {

@@ -3,13 +3,11 @@ import ./dome { Elevation }
 import ./mount { Kind, Latitude }
 import ./pass { Azimuth, Point }
 import ./pass_model { Line }
+import ./samples { pass_through, point_at }
 
 // Judges points that are given as (second, azimuth, elevation), at latitude 40.
 fn outcome(kind: Kind, limit: Speed, lines: [(Int, F64, F64)]) -> Text {
-  points = lines.map(
-    ((second, az, el)) => Point(1, Moment.from_seconds(second), Azimuth(az), Elevation(el))
-  )
-  track = Pass { name: "A", line: 1, points }
+  track = pass_through(lines.map(((second, az, el)) => point_at(az, el, ms: 1000 * second)))
   if not track.rises() { return "none" }
   found = judge(track, Mount(kind, 40.0), limit)
   peak = if found.peak is :finite(rate) { "{rate}" } else { "unreachable" }
@@ -63,17 +61,11 @@ test "an arc between round numbers gets the same verdict when it's flown backwar
     }
   }
 
-  (first, last) = (Moment.epoch(), Moment.from_seconds(seconds))
   for a in places {
     for b in places {
-      forward = Pass {
-        name: "A",
-        line: 1,
-        points: [Point(1, first, a.0, a.1), Point(2, last, b.0, b.1)],
-      }
-
+      forward = pass_through([point_at(a.0, a.1), point_at(b.0, b.1, ms: 1000 * seconds)])
       if forward.points[0].is_opposite(forward.points[1]) { continue }
-      backward = Pass { ..forward, points: [Point(1, first, b.0, b.1), Point(2, last, a.0, a.1)] }
+      backward = pass_through([point_at(b.0, b.1), point_at(a.0, a.1, ms: 1000 * seconds)])
       (there, back) = (judge(forward, mount, limit), judge(backward, mount, limit))
       mirrored =
         back.stretches.map(over => Stretch { start: seconds - over.end, end: seconds - over.start })
@@ -120,12 +112,12 @@ test "a verdict agrees with the slow model" (seed: u64, kind: Kind) {
   var ms = 0, points = List<Point>(), lines = List<Line>()
   for (azimuth, elevation) in places {
     ms += (10.0).pow(between(edit rng, 2.0, 6.0)).to_int_clamped()
-    points.push(Point(1, Moment.from_ms(ms), Azimuth(azimuth), Elevation(elevation)))
+    points.push(point_at(azimuth, elevation, ms))
     lines.push(Line { ms, azimuth, elevation })
   }
 
   limit = (10.0).pow(between(edit rng, 1.0, 5.0)).to_int_clamped()
-  track = Pass { name: "A", line: 1, points }
+  track = pass_through(points)
   expected = pass_model.judge(lines, kind, latitude, limit)
   expect track.rises() == (expected is not none)
   if expected is some(model) {
