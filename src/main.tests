@@ -5,6 +5,10 @@ import server/scenarios {
   write_file,
 }
 import ./pass_model { toward }
+import ./sample_passes {
+  crossing, fast_and_parked, from_the_pole, hidden, near_zenith, report_on, rising, too_few_lines,
+  two_passes, warning,
+}
 import ./samples { map_of }
 
 fn with_tool(scene: fn()) {
@@ -122,27 +126,14 @@ test "a disk that fills up partway leaves all three old maps" with scenarios {
 }
 
 const judging = "maps --speed 1 --limit 5 --latitude 40 --radius 150 --passes passes.csv"
-const one_pass = "ISS,2027-01-07T18:00:00Z,274,60\nISS,2027-01-07T18:01:00Z,86,60\n"
-
-const one_report = """
-  ISS (line 1)
-    alt-az 24.783 over
-      2027-01-07T18:00:25Z to 2027-01-07T18:00:35Z
-    equatorial 1.349 ok
-    x-y 0.998 ok
-  alt-az keeps up with 0 of 1
-  equatorial keeps up with 1 of 1
-  x-y keeps up with 1 of 1
-
-  """
 
 test "--passes prints a report, whatever the speed and radius, and changes no map" with scenarios {
   set_time_limit(120s)
   with_tool(() => {
     options = "maps --speed 0.004 --limit 5 --latitude 40 --radius 151"
-    write_file("passes.csv", one_pass)
+    write_file("passes.csv", near_zenith)
     expect run_command("{options} --passes passes.csv")
-      == CommandResult { stdout: one_report, stderr: warning("ISS (line 1)", 2) }
+      == CommandResult { stdout: report_on(near_zenith), stderr: warning("ISS (line 1)", 2) }
     with_passes = saved_maps()
     expect run_command(options) == CommandResult {}
     expect saved_maps() == with_passes
@@ -192,7 +183,7 @@ test "a file of passes that can't be read is reported" with scenarios {
 
 test "a file of passes that the user may not read isn't taken for a link" with scenarios {
   with_tool(() => {
-    write_file("passes.csv", one_pass)
+    write_file("passes.csv", near_zenith)
     main_host().run_function(() => file_details.chmod("passes.csv", 0) catch e { panic("{e}") })
     expect run_command(judging)
       == CommandResult { exit_code: 2, stderr: "keyhole: \"passes.csv\": access is denied\n" }
@@ -201,29 +192,12 @@ test "a file of passes that the user may not read isn't taken for a link" with s
 
 test "no report or warning is printed if the maps can't be saved" with scenarios {
   with_tool(() => {
-    write_file("passes.csv", one_pass)
+    write_file("passes.csv", near_zenith)
     write_file("maps", "a file")
     expect run_command(judging)
       == CommandResult { exit_code: 1, stderr: "keyhole: \"maps\": it isn't a folder\n" }
   })
 }
-
-const crossing = """
-  ISS,2027-01-07T18:00:00Z,90,45
-  ISS,2027-01-07T18:00:40Z,140,44
-  ISS,2027-01-07T18:01:20Z,180,30
-  """
-
-const crossing_report = """
-  ISS (line 1)
-    alt-az 1.295 ok
-    equatorial 0.749 ok
-    x-y 1.408 ok
-  alt-az keeps up with 1 of 1
-  equatorial keeps up with 1 of 1
-  x-y keeps up with 1 of 1
-
-  """
 
 // Counts the pixels of one color in each saved map.
 fn counts_of(rgb: [u8]) -> List<Int> {
@@ -244,7 +218,7 @@ test "--plot puts dots on all three maps, and doesn't change the report" with sc
   with_tool(() => {
     command = "maps --speed 1 --limit 5 --latitude 40 --passes passes.csv"
     write_file("passes.csv", crossing)
-    printed = CommandResult { stdout: crossing_report, stderr: warning("ISS (line 1)", 2) }
+    printed = CommandResult { stdout: report_on(crossing), stderr: warning("ISS (line 1)", 2) }
     expect run_command("{command} --plot") == printed
     expect pink_counts() == [3 * 9 + swatch_area(2); 3]
     expect run_command(command) == printed
@@ -254,77 +228,16 @@ test "--plot puts dots on all three maps, and doesn't change the report" with sc
 
 test "--plot has a dot for each line that's up, in every pass" with scenarios {
   set_time_limit(120s)
-  (options, file, printed, warned, pink) = each(
-    (
-      "--latitude 40 --radius 150",
-      """
-        Rising,2027-01-07T19:00:00Z,265,-4
-        Rising,2027-01-07T19:00:30Z,270,0
-        Rising,2027-01-07T19:01:30Z,280,20
-        """,
-      """
-        Rising (line 1)
-          alt-az 0.335 ok
-          equatorial 0.338 ok
-          x-y 0.344 ok
-        alt-az keeps up with 1 of 1
-        equatorial keeps up with 1 of 1
-        x-y keeps up with 1 of 1
-
-        """,
-      warning("Rising (line 1)", 3),
-      4 + 9 + swatch_area(1),
-    ),
-    (
-      "--latitude 40 --radius 150",
-      """
-        Hidden,2027-01-07T20:00:00Z,100,-10
-        Hidden,2027-01-07T20:01:00Z,120,-0.001
-        """,
-      """
-        Hidden (line 1)
-          never rises
-        alt-az keeps up with 0 of 0
-        equatorial keeps up with 0 of 0
-        x-y keeps up with 0 of 0
-
-        """,
-      warning("Hidden (line 1)", 2),
-      swatch_area(1),
-    ),
-    (
-      "--latitude -33.9 --radius 301",
-      """
-        Fast,2027-01-07T21:00:00Z,60,20
-        Fast,2027-01-07T21:00:05Z,60,50
-
-        Parked,2027-01-07T21:10:00Z,300,35
-        Parked,2027-01-07T21:20:00Z,300,35
-        """,
-      """
-        Fast (line 1)
-          alt-az 6.000 over
-            2027-01-07T21:00:00Z to 2027-01-07T21:00:05Z
-          equatorial 4.491 ok
-          x-y 6.668 over
-            2027-01-07T21:00:00Z to 2027-01-07T21:00:05Z
-        Parked (line 4)
-          alt-az 0.000 ok
-          equatorial 0.000 ok
-          x-y 0.000 ok
-        alt-az keeps up with 1 of 2
-        equatorial keeps up with 2 of 2
-        x-y keeps up with 1 of 2
-
-        """,
-      warning("Fast (line 1)", 2),
-      3 * 25 + swatch_area(2),
-    ),
+  (file, latitude, radius, warned, pink) = each(
+    (rising, 40.0, 150, warning("Rising (line 1)", 3), 4 + 9 + swatch_area(1)),
+    (hidden, 40.0, 150, warning("Hidden (line 1)", 2), swatch_area(1)),
+    (fast_and_parked, -33.9, 301, warning("Fast (line 1)", 2), 3 * 25 + swatch_area(2)),
   )
   with_tool(() => {
     write_file("passes.csv", file)
+    options = "--latitude {latitude} --radius {radius}"
     expect run_command("maps --speed 1 --limit 5 {options} --passes passes.csv --plot")
-      == CommandResult { stdout: printed, stderr: warned }
+      == CommandResult { stdout: report_on(file, Latitude(latitude)), stderr: warned }
     expect pink_counts() == [pink; 3]
   })
 }
@@ -332,22 +245,9 @@ test "--plot has a dot for each line that's up, in every pass" with scenarios {
 test "a dot on the celestial pole leaves its white pixel and the three red ones" with scenarios {
   set_time_limit(120s)
   with_tool(() => {
-    write_file("passes.csv", "Polar,2027-01-07T18:00:00Z,0,40\nPolar,2027-01-07T18:01:00Z,0,41\n")
+    write_file("passes.csv", from_the_pole)
     expect run_command("maps --speed 0.01 --limit 2 --latitude 40 --passes passes.csv --plot")
-      == CommandResult {
-        stdout: """
-          Polar (line 1)
-            alt-az 0.017 ok
-            equatorial unreachable over
-              2027-01-07T18:00:00Z to 2027-01-07T18:00:01Z
-            x-y 0.017 ok
-          alt-az keeps up with 1 of 1
-          equatorial keeps up with 0 of 1
-          x-y keeps up with 1 of 1
-
-          """,
-      }
-
+      == CommandResult { stdout: report_on(from_the_pole, limit: 2) }
     expect counts_of([0xd7, 0x26, 0x3d])[1] == 3 + swatch_area(2)
     expect counts_of([255, 255, 255])[1] == 1 + swatch_area(2)
     expect pink_counts() == [18, 18 - 4, 18].map(dots => dots + swatch_area(2))
@@ -366,75 +266,20 @@ test "--plot touches no map if the file of passes is refused" with scenarios {
   })
 }
 
-fn warning(pass: Str, line: Int) -> Text {
-  "keyhole: warning: {pass}: line {line} is more than 10 degrees from the point before it; "
-    + "add lines between them, or a blank line if a new pass begins there\n"
-}
-
 test "a pass with too few lines gets a warning" with scenarios {
   with_tool(() => {
-    write_file(
-      "passes.csv",
-      """
-        ISS,2027-01-07T18:00:00Z,271.35,9.26
-        ISS,2027-01-07T18:03:20Z,0.00,85.00
-        ISS,2027-01-07T18:06:40Z,88.65,9.26
-        """,
-    )
-    expect run_command(judging) == CommandResult {
-      stdout: """
-        ISS (line 1)
-          alt-az 4.627 ok
-          equatorial 0.570 ok
-          x-y 0.405 ok
-        alt-az keeps up with 1 of 1
-        equatorial keeps up with 1 of 1
-        x-y keeps up with 1 of 1
-
-        """,
-      stderr: warning("ISS (line 1)", 2),
-    }
+    write_file("passes.csv", too_few_lines)
+    expect run_command(judging)
+      == CommandResult { stdout: report_on(too_few_lines), stderr: warning("ISS (line 1)", 2) }
   })
 }
 
 test "two passes get a warning unless there's a blank line between them" with scenarios {
   set_time_limit(120s)
-  setting = "ISS,2027-01-07T18:09:00Z,45,3\nISS,2027-01-07T18:10:00Z,50,0\n"
-  rising = "ISS,2027-01-07T19:35:00Z,290,0\nISS,2027-01-07T19:36:00Z,285,3\n"
+  (file, warned) = each((two_passes(""), warning("ISS (line 1)", 3)), (two_passes("\n"), ""))
   with_tool(() => {
-    write_file("passes.csv", setting + rising)
-    expect run_command(judging) == CommandResult {
-      stdout: """
-        ISS (line 1)
-          alt-az 0.083 ok
-          equatorial 0.096 ok
-          x-y unreachable over
-            2027-01-07T18:45:24Z to 2027-01-07T18:45:26Z
-        alt-az keeps up with 1 of 1
-        equatorial keeps up with 1 of 1
-        x-y keeps up with 0 of 1
-
-        """,
-      stderr: warning("ISS (line 1)", 3),
-    }
-
-    write_file("passes.csv", setting + "\n" + rising)
-    expect run_command(judging) == CommandResult {
-      stdout: """
-        ISS (line 1)
-          alt-az 0.083 ok
-          equatorial 0.093 ok
-          x-y 0.083 ok
-        ISS (line 4)
-          alt-az 0.083 ok
-          equatorial 0.096 ok
-          x-y 0.084 ok
-        alt-az keeps up with 2 of 2
-        equatorial keeps up with 2 of 2
-        x-y keeps up with 2 of 2
-
-        """,
-    }
+    write_file("passes.csv", file)
+    expect run_command(judging) == CommandResult { stdout: report_on(file), stderr: warned }
   })
 }
 

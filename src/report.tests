@@ -1,15 +1,11 @@
 import ./pass_file
-
-fn report_on(file: Str, latitude: Latitude, limit: Speed) -> Text {
-  write(pass_file.parse(file), latitude, limit)
+import ./sample_passes {
+  crossing, fast_and_parked, from_the_pole, hidden, near_zenith, report_on, rising, too_few_lines,
+  two_passes, warning,
 }
 
 test "a pass near the zenith" {
-  file = """
-    ISS,2027-01-07T18:00:00Z,274,60
-    ISS,2027-01-07T18:01:00Z,86,60
-    """
-  expect report_on(file, 40.0, 5) == """
+  expect report_on(near_zenith, 40.0, 5) == """
     ISS (line 1)
       alt-az 24.783 over
         2027-01-07T18:00:25Z to 2027-01-07T18:00:35Z
@@ -17,6 +13,62 @@ test "a pass near the zenith" {
       x-y 0.998 ok
     alt-az keeps up with 0 of 1
     equatorial keeps up with 1 of 1
+    x-y keeps up with 1 of 1
+
+    """
+}
+
+test "passes that every mount keeps up with" {
+  expect report_on(crossing, 40.0, 5) == """
+    ISS (line 1)
+      alt-az 1.295 ok
+      equatorial 0.749 ok
+      x-y 1.408 ok
+    alt-az keeps up with 1 of 1
+    equatorial keeps up with 1 of 1
+    x-y keeps up with 1 of 1
+
+    """
+  expect report_on(rising, 40.0, 5) == """
+    Rising (line 1)
+      alt-az 0.335 ok
+      equatorial 0.338 ok
+      x-y 0.344 ok
+    alt-az keeps up with 1 of 1
+    equatorial keeps up with 1 of 1
+    x-y keeps up with 1 of 1
+
+    """
+}
+
+test "each pass has its own verdicts, and the totals count them" {
+  expect report_on(fast_and_parked, -33.9, 5) == """
+    Fast (line 1)
+      alt-az 6.000 over
+        2027-01-07T21:00:00Z to 2027-01-07T21:00:05Z
+      equatorial 4.491 ok
+      x-y 6.668 over
+        2027-01-07T21:00:00Z to 2027-01-07T21:00:05Z
+    Parked (line 4)
+      alt-az 0.000 ok
+      equatorial 0.000 ok
+      x-y 0.000 ok
+    alt-az keeps up with 1 of 2
+    equatorial keeps up with 2 of 2
+    x-y keeps up with 1 of 2
+
+    """
+}
+
+test "a slow pass that begins at a keyhole" {
+  expect report_on(from_the_pole, 40.0, 2) == """
+    Polar (line 1)
+      alt-az 0.017 ok
+      equatorial unreachable over
+        2027-01-07T18:00:00Z to 2027-01-07T18:00:01Z
+      x-y 0.017 ok
+    alt-az keeps up with 1 of 1
+    equatorial keeps up with 0 of 1
     x-y keeps up with 1 of 1
 
     """
@@ -197,12 +249,58 @@ test "the totals end the report even if no pass rises" {
     x-y keeps up with 0 of 0
 
     """
+  expect report_on(hidden, 40.0, 5) == """
+    Hidden (line 1)
+      never rises
+    alt-az keeps up with 0 of 0
+    equatorial keeps up with 0 of 0
+    x-y keeps up with 0 of 0
+
+    """
+}
+
+test "too few lines can give a false ok" {
+  expect report_on(too_few_lines, 40.0, 5) == """
+    ISS (line 1)
+      alt-az 4.627 ok
+      equatorial 0.570 ok
+      x-y 0.405 ok
+    alt-az keeps up with 1 of 1
+    equatorial keeps up with 1 of 1
+    x-y keeps up with 1 of 1
+
+    """
+}
+
+test "two passes can give a false over unless there's a blank line between them" {
+  expect report_on(two_passes(""), 40.0, 5) == """
+    ISS (line 1)
+      alt-az 0.083 ok
+      equatorial 0.096 ok
+      x-y unreachable over
+        2027-01-07T18:45:24Z to 2027-01-07T18:45:26Z
+    alt-az keeps up with 1 of 1
+    equatorial keeps up with 1 of 1
+    x-y keeps up with 0 of 1
+
+    """
+  expect report_on(two_passes("\n"), 40.0, 5) == """
+    ISS (line 1)
+      alt-az 0.083 ok
+      equatorial 0.093 ok
+      x-y 0.083 ok
+    ISS (line 4)
+      alt-az 0.083 ok
+      equatorial 0.096 ok
+      x-y 0.084 ok
+    alt-az keeps up with 2 of 2
+    equatorial keeps up with 2 of 2
+    x-y keeps up with 2 of 2
+
+    """
 }
 
 fn warnings_on(file: Str) -> Text { warnings(pass_file.parse(file)) }
-
-const advice = " is more than 10 degrees from the point before it; "
-  + "add lines between them, or a blank line if a new pass begins there\n"
 
 test "a pass is warned of once, at the first line that's more than 10° on" {
   file = """
@@ -222,7 +320,7 @@ test "a pass is warned of once, at the first line that's more than 10° on" {
     x-y keeps up with 1 of 1
 
     """
-  expect warnings_on(file) == "keyhole: warning: Drone (line 1): line 4{advice}"
+  expect warnings_on(file) == warning("Drone (line 1)", 4)
 }
 
 test "the 10° are measured on the sky, and below the horizon too" {
@@ -244,7 +342,7 @@ test "the 10° are measured on the sky, and below the horizon too" {
     x-y keeps up with 1 of 1
 
     """
-  expect warnings_on(file) == "keyhole: warning: Hidden (line 3): line 4{advice}"
+  expect warnings_on(file) == warning("Hidden (line 3)", 4)
 }
 
 // Angles are in tenths of a degree, and `extra` is degrees that are added to the second elevation.
