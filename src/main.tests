@@ -38,6 +38,7 @@ test "a bad option is refused, and nothing is saved" with scenarios {
     ),
     ("--speed 1 --limit 5 --latitude 90.1", "--latitude: has to be from -90 to 90"),
     ("--speed 1 --limit 5 --latitude nan", "--latitude has to be a number, such as 0.5 or 1e-8"),
+    ("{site} --radius 149", "--radius must be 150 to 2000"),
     ("{site} --radius 2001", "--radius must be 150 to 2000"),
     ("{site} --plot", "--plot needs --passes"),
   )

@@ -1,7 +1,7 @@
 import ./pass_file
 import ./sample_passes {
-  crossing, fast_and_parked, from_the_pole, hidden, near_zenith, report_on, rising, too_few_lines,
-  two_passes, warning,
+  at_the_zenith, crossing, fast_and_parked, from_the_pole, hidden, near_zenith, oddly_written,
+  report_on, rising, too_few_lines, touching_the_horizon, two_passes, warning,
 }
 
 test "a pass near the zenith" {
@@ -106,6 +106,21 @@ test "passes through a keyhole, and one that grazes it" {
     """
 }
 
+test "at the North Pole, the zenith is a keyhole of two mounts" {
+  expect report_on(at_the_zenith, 90.0, 5) == """
+    Zenith (line 1)
+      alt-az unreachable over
+        2027-01-07T18:00:00Z to 2027-01-07T18:00:09Z
+      equatorial unreachable over
+        2027-01-07T18:00:00Z to 2027-01-07T18:00:09Z
+      x-y 0.000 ok
+    alt-az keeps up with 0 of 1
+    equatorial keeps up with 0 of 1
+    x-y keeps up with 1 of 1
+
+    """
+}
+
 test "a rate is rounded before it's compared with the limit" {
   file = """
     At the limit,2027-01-07T18:00:00.250Z,180,10
@@ -184,6 +199,21 @@ test "only moments at or above the horizon count" {
     """
 }
 
+test "a pass that only touches the horizon has risen, for that one moment" {
+  expect report_on(touching_the_horizon, 40.0, 5) == """
+    Touch (line 1)
+      alt-az 6.000 over
+        2027-01-07T18:00:01Z to 2027-01-07T18:00:01Z
+      equatorial 4.596 ok
+      x-y 6.000 over
+        2027-01-07T18:00:01Z to 2027-01-07T18:00:01Z
+    alt-az keeps up with 0 of 1
+    equatorial keeps up with 1 of 1
+    x-y keeps up with 0 of 1
+
+    """
+}
+
 test "stretches that touch once they're rounded are joined" {
   file = """
     Drone,2027-01-07T18:00:00Z,120,10
@@ -235,6 +265,19 @@ test "a southern site, with comments, carriage returns and a repeated name" {
     alt-az keeps up with 2 of 2
     equatorial keeps up with 1 of 2
     x-y keeps up with 2 of 2
+
+    """
+}
+
+test "a byte-order mark, tabs, signs, exponents, and a name that begins with #" {
+  expect report_on(oddly_written, 40.0, 5) == """
+    Étoile #7 (line 1)
+      alt-az 0.418 ok
+      equatorial 0.518 ok
+      x-y 0.554 ok
+    alt-az keeps up with 1 of 1
+    equatorial keeps up with 1 of 1
+    x-y keeps up with 1 of 1
 
     """
 }

@@ -58,6 +58,28 @@ pub const too_few_lines = """
   ISS,2027-01-07T18:06:40Z,88.65,9.26
   """
 
+// The second pass is two comments, since its name begins with #.
+pub const oddly_written = """
+  \u{feff}Étoile #7,\t2027-01-07T18:00:00Z,\t+1.2e2,\t3e1
+  Étoile #7,2027-01-07T18:00:10Z,124,+34
+  #25544,2027-01-07T18:05:00Z,270,86
+  #25544,2027-01-07T18:05:08Z,90,86
+
+  """
+
+pub const touching_the_horizon = """
+  Touch,2027-01-07T18:00:00Z,90,-6
+  Touch,2027-01-07T18:00:01Z,90,0
+  Touch,2027-01-07T18:00:02Z,90,-6
+
+  """
+
+pub const at_the_zenith = """
+  Zenith,2027-01-07T18:00:00Z,10,90
+  Zenith,2027-01-07T18:00:09Z,200,90
+
+  """
+
 // The end of one pass and the start of the next, with `gap` between their lines.
 pub fn two_passes(gap: Str) -> Text {
   "ISS,2027-01-07T18:09:00Z,45,3\nISS,2027-01-07T18:10:00Z,50,0\n"
