@@ -3,20 +3,19 @@
 import glob
 import os
 import shutil
-import subprocess
 
-OPTIONS = ["--speed", "1", "--limit", "5", "--latitude", "40", "--radius", "150"]
+import keyhole
+
 TOP = os.getcwd()
 
 
 def run(start, folder, file):
     """Returns the exit code, both outputs and how many maps were saved, and removes those."""
-    command = [os.environ["PROGRAM"], folder, *OPTIONS, "--passes", file]
-    ended = subprocess.run(command, cwd=start, capture_output=True, text=True)
+    ended = keyhole.run(folder, *keyhole.SITE, "--radius", "150", "--passes", file, cwd=start)
     maps = glob.glob(os.path.join(start, folder, "*.ppm"))
     for path in maps:
         os.remove(path)
-    return ended.returncode, ended.stdout, ended.stderr, len(maps)
+    return ended.code, ended.printed, ended.errors, len(maps)
 
 
 def refusal(file):

@@ -2,37 +2,10 @@
 """Runs the built program, $PROGRAM, and reads its files as a viewer would."""
 import itertools
 import math
-import os
-import subprocess
 
-BACKGROUND, LIMIT, UNREACHABLE = b"\x0d\x10\x17", b"\xd7\x26\x3d", b"\xff\xff\xff"
-PLAIN = {BACKGROUND, b"\xd5\xda\xe3", b"\x7d\x86\x96"}
+from keyhole import BACKGROUND, FAINT_INK, INK, RED, SITE, WHITE, find_zenith, read_maps, run
 
-
-def run(folder, *options):
-    subprocess.run([os.environ["PROGRAM"], folder, *options], check=True)
-    assert sorted(os.listdir(folder)) == ["alt-az.ppm", "equatorial.ppm", "x-y.ppm"]
-
-
-class Image:
-    def __init__(self, path):
-        with open(path, "rb") as file:
-            magic, size, depth, self.pixels = file.read().split(b"\n", 3)
-        self.width, self.height = map(int, size.split())
-        assert (magic, depth) == (b"P6", b"255")
-        assert len(self.pixels) == 3 * self.width * self.height
-
-    def at(self, x, y):
-        start = 3 * (y * self.width + x)
-        return self.pixels[start : start + 3]
-
-
-def find_zenith(image):
-    """Returns the one unreachable pixel that has the limit color on both sides."""
-    pattern = LIMIT + UNREACHABLE + LIMIT
-    assert image.pixels.count(pattern) == 1
-    y, x = divmod(image.pixels.index(pattern) // 3 + 1, image.width)
-    return x, y
+PLAIN = {BACKGROUND, INK, FAINT_INK}
 
 
 def find_swatches(image, zenith, radius):
@@ -69,34 +42,35 @@ def check_dome(image, zenith, radius, tilt, keyholes, swatches, speed, limit, st
             if squared > radius * radius:
                 assert squared > (radius + 1) ** 2 or color == BACKGROUND, where
             elif (right, up) in keyholes:
-                assert color == UNREACHABLE, where
+                assert color == WHITE, where
             else:
                 down = math.pi / 2 * math.sqrt(squared) / radius
                 north = math.sin(down) * math.cos(math.atan2(-right, up))
                 along = math.cos(down) * math.sin(tilt) + north * math.cos(tilt)
                 rate = round(speed / math.sqrt(1 - along * along), 3)
-                assert color not in (BACKGROUND, UNREACHABLE), where
-                assert (color == LIMIT) == (rate >= limit), where
+                assert color not in (BACKGROUND, WHITE), where
+                assert (color == RED) == (rate >= limit), where
                 assert color == swatches[-sum(rate >= start for start in starts)], where
 
 
-def check_maps(folder, radius, latitude, pole_row, speed, limit, step):
-    zenith = find_zenith(Image(f"{folder}/alt-az.ppm"))
-    for name, tilt, keyholes in [
-        ("alt-az", 90, [(0, 0)]),
-        ("equatorial", latitude, [(0, pole_row)]),
-        ("x-y", 0, [(0, radius), (0, -radius)]),
+def check_maps(options, radius, latitude, pole_row, speed, limit, step):
+    ended = run("maps", *options)
+    assert ended.code == 0, ended
+    alt_az, equatorial, x_y = read_maps("maps")
+    zenith = find_zenith(alt_az)
+    for image, tilt, keyholes in [
+        (alt_az, 90, [(0, 0)]),
+        (equatorial, latitude, [(0, pole_row)]),
+        (x_y, 0, [(0, radius), (0, -radius)]),
     ]:
-        image = Image(f"{folder}/{name}.ppm")
         swatch_columns, swatches = find_swatches(image, zenith, radius)
-        assert swatches[:2] == [UNREACHABLE, LIMIT] and len(swatches) == len(set(swatches)) == 14
+        assert swatches[:2] == [WHITE, RED] and len(swatches) == len(set(swatches)) == 14
         check_surroundings(image, zenith, radius, swatch_columns, step)
         check_dome(image, zenith, radius, tilt, keyholes, swatches, speed, limit, step)
 
 
-run("maps", "--speed", "1", "--limit", "5", "--latitude", "40")
-check_maps("maps", radius=300, latitude=40, pole_row=167, speed=1, limit=5, step=1)
+check_maps(SITE, radius=300, latitude=40, pole_row=167, speed=1, limit=5, step=1)
 
 # The largest dome, which also replaces the files of the last run.
-run("maps", "--speed", "2.5", "--limit", "6", "--latitude", "-36", "--radius", "2000")
-check_maps("maps", radius=2000, latitude=-36, pole_row=-1200, speed=2.5, limit=6, step=50)
+largest = ["--speed", "2.5", "--limit", "6", "--latitude", "-36", "--radius", "2000"]
+check_maps(largest, radius=2000, latitude=-36, pole_row=-1200, speed=2.5, limit=6, step=50)

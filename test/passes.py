@@ -1,31 +1,25 @@
 #!/usr/bin/env python3
 """Runs the built program, $PROGRAM, on files of 200,000 lines."""
-import datetime
 import os
-import resource
-import subprocess
+
+from keyhole import SITE, run, time, write_passes
 
 LINES = 200_000
-OPTIONS = ["maps", "--speed", "1", "--limit", "5", "--latitude", "40", "--passes", "passes.csv"]
+JUDGING = ["maps", *SITE, "--passes", "passes.csv"]
 
 
-def time(second):
-    return (datetime.datetime(2027, 1, 7) + datetime.timedelta(seconds=second)).isoformat() + "Z"
+def write_swings(name_of, count):
+    """Writes the lines of a target that swings past the zenith once a minute."""
+    write_passes((name_of(line), 60 * line, (274, 86)[line % 2], 60) for line in range(count))
 
 
 def check(name_of, expected, firsts):
-    """Judges a target that swings past the zenith once a minute, as in the ticket's first case."""
-    with open("passes.csv", "w") as file:
-        for line in range(LINES):
-            file.write(f"{name_of(line)},{time(60 * line)},{(274, 86)[line % 2]},60\n")
-
-    # Processor time doesn't depend much on what else the machine is doing.
-    before = resource.getrusage(resource.RUSAGE_CHILDREN).ru_utime
-    run = subprocess.run([os.environ["PROGRAM"], *OPTIONS], check=True, capture_output=True)
-    seconds = resource.getrusage(resource.RUSAGE_CHILDREN).ru_utime - before
-    assert run.stdout.decode().splitlines() == expected
-    assert run.stderr.decode().splitlines() == [warning(name_of(first), first) for first in firsts]
-    assert seconds < 5, seconds
+    write_swings(name_of, LINES)
+    ended = run(*JUDGING)
+    assert ended.code == 0
+    assert ended.printed.splitlines() == expected
+    assert ended.errors.splitlines() == [warning(name_of(first), first) for first in firsts]
+    assert ended.seconds < 5, ended.seconds
 
 
 def verdicts(name, first, arcs):
@@ -53,11 +47,10 @@ many = [row for first in range(0, LINES, 2) for row in verdicts(f"S{first // 2}"
 check(lambda line: f"S{line // 2}", many + totals(LINES // 2), range(0, LINES, 2))
 
 # A report that's lost gets no warning, and a warning that's lost doesn't change the exit code.
-with open("passes.csv", "w") as file:
-    file.write(f"ISS,{time(0)},274,60\nISS,{time(60)},86,60\n")
+write_swings(lambda line: "ISS", 2)
 unread, broken = os.pipe()
 os.close(unread)
-run = subprocess.run([os.environ["PROGRAM"], *OPTIONS], stdout=broken, stderr=subprocess.PIPE)
-assert run.returncode == 1 and b"warning" not in run.stderr, run
-run = subprocess.run([os.environ["PROGRAM"], *OPTIONS], stdout=subprocess.PIPE, stderr=broken)
-assert run.returncode == 0 and run.stdout.decode().splitlines() == verdicts("ISS", 0, 1) + totals(1)
+ended = run(*JUDGING, stdout=broken)
+assert ended.code == 1 and "warning" not in ended.errors, ended
+ended = run(*JUDGING, stderr=broken)
+assert ended.code == 0 and ended.printed.splitlines() == verdicts("ISS", 0, 1) + totals(1)

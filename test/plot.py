@@ -1,33 +1,17 @@
 #!/usr/bin/env python3
 """Runs the built program, $PROGRAM, with and without --plot, and compares the maps."""
-import datetime
 import hashlib
 import math
-import os
 import random
-import resource
-import subprocess
 
-PINK = bytes([255, 120, 255])
-RED, WHITE = bytes.fromhex("d7263d"), bytes.fromhex("ffffff")
-NAMES = ["alt-az", "equatorial", "x-y"]
-OPTIONS = ["maps", "--speed", "1", "--limit", "5", "--latitude", "40", "--passes", "passes.csv"]
+from keyhole import MAP_FILES, PINK, RED, SITE, WHITE, find_zenith, read_maps, run, write_passes
 
 
-def run(*options):
-    """Returns the report and its warnings, the three maps and the processor time that they took."""
-    before = resource.getrusage(resource.RUSAGE_CHILDREN).ru_utime
-    command = [os.environ["PROGRAM"], *OPTIONS, *options]
-    report = subprocess.check_output(command, stderr=subprocess.STDOUT)
-    seconds = resource.getrusage(resource.RUSAGE_CHILDREN).ru_utime - before
-    return report, [open(f"maps/{name}.ppm", "rb").read() for name in NAMES], seconds
-
-
-def write_passes(points):
-    with open("passes.csv", "w") as file:
-        for line, (azimuth, elevation) in enumerate(points):
-            time = datetime.datetime(2027, 1, 7) + datetime.timedelta(seconds=line)
-            file.write(f"S{line // 100},{time.isoformat()}Z,{azimuth},{elevation}\n")
+def draw(radius, *options):
+    """Returns how the run ended, and its three maps."""
+    ended = run("maps", *SITE, "--radius", str(radius), "--passes", "passes.csv", *options)
+    assert ended.code == 0, ended.errors
+    return ended, read_maps("maps")
 
 
 def dotted(points, radius):
@@ -45,33 +29,27 @@ def dotted(points, radius):
 
 
 def check(points, radius, digest):
-    write_passes(points)
-    report, plain_maps, plain_seconds = run("--radius", str(radius))
-    plot_report, plot_maps, plot_seconds = run("--radius", str(radius), "--plot")
-    assert plot_report == report
-    assert plot_seconds - plain_seconds < 4, (plain_seconds, plot_seconds)
+    write_passes((f"S{line // 100}", line, *angles) for line, angles in enumerate(points))
+    plain_run, plain_maps = draw(radius)
+    plot_run, plot_maps = draw(radius, "--plot")
+    assert (plot_run.printed, plot_run.errors) == (plain_run.printed, plain_run.errors)
+    assert plot_run.seconds - plain_run.seconds < 4, (plain_run.seconds, plot_run.seconds)
 
     # The digest is of the maps that the program drew before it had --plot.
-    assert hashlib.sha256(b"".join(plain_maps)).hexdigest().startswith(digest)
+    saved = b"".join(image.ppm for image in plain_maps)
+    assert hashlib.sha256(saved).hexdigest().startswith(digest)
 
-    # The first map's zenith is its one white pixel that's between two red ones.
-    _, size, _, pixels = plain_maps[0].split(b"\n", 3)
-    width, height = map(int, size.split())
-    zenith = pixels.index(RED + WHITE + RED) // 3 + 1
-    legend_left = zenith % width + radius + 36 * (radius // 150)
-
-    dots = dotted(points, radius)
-    for name, plain, plotted in zip(NAMES, plain_maps, plot_maps):
-        *header, found = plotted.split(b"\n", 3)
-        assert header == plain.split(b"\n", 3)[:3] and len(found) == len(pixels)
-        expected = bytearray(plain[-len(pixels) :])
+    zenith_x, zenith_y = find_zenith(plain_maps[0])
+    legend_left = zenith_x + radius + 36 * (radius // 150)
+    dots = [(zenith_x + right, zenith_y + down) for right, down in dotted(points, radius)]
+    for name, plain, plotted in zip(MAP_FILES, plain_maps, plot_maps):
+        assert (plotted.width, plotted.height) == (plain.width, plain.height)
+        expected = [bytearray(plain.row(y)) for y in range(plain.height)]
         for x, y in dots:
-            start = 3 * (zenith + y * width + x)
-            if expected[start : start + 3] not in (RED, WHITE):
-                expected[start : start + 3] = PINK
-        for y in range(height):
-            beside_legend = slice(3 * y * width, 3 * (y * width + legend_left))
-            assert found[beside_legend] == expected[beside_legend], (name, y)
+            if plain.at(x, y) not in (RED, WHITE):
+                expected[y][3 * x : 3 * x + 3] = PINK
+        for y, row in enumerate(expected):
+            assert plotted.row(y)[: 3 * legend_left] == row[: 3 * legend_left], (name, y)
 
 
 rng = random.Random(1)
