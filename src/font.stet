@@ -1,10 +1,11 @@
-// Capitals, digits and a few marks, each five dots wide and seven high.
+// Capitals, digits and a few marks, each five cells wide and seven high. A cell is the square that
+// lettering and the layout around it are measured in.
 import ./canvas { Canvas }
 import ./color { Color }
 
 pub const height = 7
 
-// From one character to the next, which leaves a gap of one dot.
+// From one character to the next, which leaves a gap of one cell.
 const advance = 6
 
 // The rows from the top.
@@ -53,12 +54,12 @@ table glyph(character: Char) -> Str? {
   else => none
 }
 
-// In dots.
+// In cells.
 pub fn width(text: Str) -> Int { max(text.char_count() * advance - 1, 0) }
 
-// Draws each dot as a square that's `dot` pixels wide.
-pub fn write(edit image: Canvas, text: Str, left: Int, top: Int, dot: Int, ink: Color) {
-  require dot > 0
+// Draws each cell as a square that's `cell` pixels wide.
+pub fn write(edit image: Canvas, text: Str, left: Int, top: Int, cell: Int, ink: Color) {
+  require cell > 0
   claim image.is_inked(old image, left, ink)
 
   for index, character in text.char_list() {
@@ -66,7 +67,7 @@ pub fn write(edit image: Canvas, text: Str, left: Int, top: Int, dot: Int, ink: 
     for y, row in rows.words().list() {
       for x, mark in row.bytes {
         if mark == '#' {
-          image.fill(left + (index * advance + x) * dot, top + y * dot, dot, dot, ink)
+          image.fill(left + (index * advance + x) * cell, top + y * cell, cell, cell, ink)
         }
       }
     }

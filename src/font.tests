@@ -1,8 +1,8 @@
 const ink = Color { red: 255, green: 255, blue: 255 }
 
-fn written(text: Str, dot: Int) -> List<Text> {
-  var image = Canvas(Size(width(text) * dot), Size(height * dot), Color { ..ink, red: 0 })
-  write(edit image, text, 0, 0, dot, ink)
+fn written(text: Str, cell: Int) -> List<Text> {
+  var image = Canvas(Size(width(text) * cell), Size(height * cell), Color { ..ink, red: 0 })
+  write(edit image, text, 0, 0, cell, ink)
   image.rows.map(row => row.map(pixel => if pixel == ink { "#" } else { " " }).join(""))
 }
 

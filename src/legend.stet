@@ -1,4 +1,4 @@
-// The key to a map's colors. Sizes here are in the font's dots.
+// The key to a map's colors. Sizes here are in the font's cells.
 import ./canvas { Canvas }
 import ./color { Color, band_count }
 import ./color_bar { ColorBar, Demand, Rate, Span, band_color }
@@ -96,18 +96,18 @@ pub fn Legend.width(self) -> Size {
 
 pub fn Legend.height(self) -> Int { (1 + @rows.size) * row_height }
 
-// Where a legend is drawn. `left` and `top` are in pixels, and `dot` is the pixels in a dot.
-pub data Place { left: Int, top: Int, dot: Int } where dot > 0
+// Where a legend is drawn. `left` and `top` are in pixels, and `cell` is the pixels in a cell.
+pub data Place { left: Int, top: Int, cell: Int } where cell > 0
 
 spec fn Place.is_in_swatch(self, index: Int, x: Int, y: Int) -> Bool {
-  top = @top + (1 + index) * row_height * @dot
-  @left <= x < @left + swatch_width * @dot and top <= y < top + (row_height - 1) * @dot
+  top = @top + (1 + index) * row_height * @cell
+  @left <= x < @left + swatch_width * @cell and top <= y < top + (row_height - 1) * @cell
 }
 
 // Reports whether the first `count` swatches are wholly in the image.
 spec fn Place.fits_swatches(self, image: Canvas, count: Int) -> Bool {
-  bottom = @top + (1 + count) * row_height * @dot - @dot
-  count == 0 or image.holds(@left, @top + row_height * @dot, @left + swatch_width * @dot, bottom)
+  bottom = @top + (1 + count) * row_height * @cell - @cell
+  count == 0 or image.holds(@left, @top + row_height * @cell, @left + swatch_width * @cell, bottom)
 }
 
 pub spec fn Legend.has_swatch_at(self, place: Place, x: Int, y: Int) -> Bool {
@@ -137,14 +137,21 @@ pub fn Legend.draw(self, edit image: Canvas, place: Place) {
   claim @is_shown_in(image, place)
   claim if (old image).is_plain() { @has_the_only_colors_in(image, place) }
 
-  Place { left, top, dot } = place
-  font.write(edit image, heading, left, top, dot, color.ink)
+  Place { left, top, cell } = place
+  font.write(edit image, heading, left, top, cell, color.ink)
   for index, row in @rows {
     invariant @has_swatches_in(image, place, index)
 
-    row_top = top + (1 + index) * row_height * dot
-    image.fill(left, row_top, swatch_width * dot, (row_height - 1) * dot, row.swatch)
-    label_top = row_top + (row_height - font.height) / 2 * dot
-    font.write(edit image, row.meaning.label(), left + label_left * dot, label_top, dot, color.ink)
+    row_top = top + (1 + index) * row_height * cell
+    image.fill(left, row_top, swatch_width * cell, (row_height - 1) * cell, row.swatch)
+    label_top = row_top + (row_height - font.height) / 2 * cell
+    font.write(
+      edit image,
+      row.meaning.label(),
+      left + label_left * cell,
+      label_top,
+      cell,
+      color.ink,
+    )
   }
 }

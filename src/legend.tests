@@ -17,11 +17,11 @@ test "a band that no rate can fall in is left out" {
 }
 
 // Draws a legend, and reads it back from the pixels.
-fn as_printed(bar: ColorBar, dot: Int, has_dots: Bool = false) -> List<Entry> {
+fn as_printed(bar: ColorBar, cell: Int, has_dots: Bool = false) -> List<Entry> {
   legend = Legend(bar, has_dots)
-  var image = Canvas(Size(legend.width() * dot), Size(legend.height() * dot), color.background)
-  legend.draw(edit image, Place { left: 0, top: 0, dot })
-  read_legend(image, read_labels(image, dot))
+  var image = Canvas(Size(legend.width() * cell), Size(legend.height() * cell), color.background)
+  legend.draw(edit image, Place { left: 0, top: 0, cell })
+  read_legend(image, read_labels(image, cell))
 }
 
 test "the row for dots comes last, and changes no other" (speed: Speed, limit: Speed) {
@@ -30,15 +30,15 @@ test "the row for dots comes last, and changes no other" (speed: Speed, limit: S
     == as_printed(bar, 1) + [Entry { swatch: color.pass_point, text: "PASS POINT" }]
 }
 
-type Dot = Int where 1 <= it <= 3
+type CellSize = Int where 1 <= it <= 3
 
 test "each rate is printed beside its own color, and no other" (
   speed: Speed,
   limit: Speed,
-  dot: Dot,
+  cell: CellSize,
 ) {
   bar = ColorBar(speed, limit)
-  entries = as_printed(bar, dot)
+  entries = as_printed(bar, cell)
   var demands: List<Demand> = [:unbounded]
   for edge in bar.starts.map(start => start) + [limit] {
     for rate in [edge - 0.001, edge] {
@@ -58,7 +58,7 @@ test "the swatches are drawn in their rows' order, within the legend's size" (
 ) {
   legend = Legend(ColorBar(speed, limit))
   var image = Canvas(legend.width(), Size(legend.height()), color.background)
-  legend.draw(edit image, Place { left: 0, top: 0, dot: 1 })
+  legend.draw(edit image, Place { left: 0, top: 0, cell: 1 })
 
   var swatches = image.rows[row_height..].map(row => row[0]).filter(c => c != color.background)
   swatches.dedup()

@@ -17,8 +17,8 @@ fn counts_of(rgb: [u8]) -> List<Int> {
 
 fn pink_counts() -> List<Int> { counts_of([255, 120, 255]) }
 
-// A swatch is 20 by 17 of the font's dots, each of which is `dot` pixels wide.
-fn swatch_area(dot: Int) -> Int { 20 * 17 * dot * dot }
+// A swatch is 20 by 17 of the font's cells, each of which is `cell` pixels wide.
+fn swatch_area(cell: Int) -> Int { 20 * 17 * cell * cell }
 
 test "--plot puts dots on all three maps, and doesn't change the report" with scenarios {
   set_time_limit(120s)

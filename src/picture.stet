@@ -10,10 +10,10 @@ import ./plot
 import ./scales { Scales }
 import ./sky_map { SkyMap }
 
-// Lettering grows with the dome. At this radius, one of the font's dots is one pixel.
+// Lettering grows with the dome. At this radius, one of the font's cells is one pixel.
 pub const min_radius = 150
 
-// These are in dots.
+// These are in cells.
 const margin = 12
 const header_height = 48
 
@@ -101,21 +101,21 @@ fn draw_frame(map: SkyMap, has_dots: Bool) -> Picture {
   }
 
   radius = map.dome.radius
-  dot = radius / min_radius
+  cell = radius / min_radius
   key = Legend(map.bar, has_dots)
   caption = caption_for(map)
 
-  reach = radius + scales.ring_width * dot
-  zenith_x = (margin + scales.ruler_width) * dot + reach
-  zenith_y = header_height * dot + reach
-  legend_left = zenith_x + reach + margin * dot
-  right = max(legend_left + key.width() * dot, (margin + font.width(caption)) * dot)
-  var image = Canvas(Size(right + margin * dot), Size(zenith_y + reach + 1), color.background)
+  reach = radius + scales.ring_width * cell
+  zenith_x = (margin + scales.ruler_width) * cell + reach
+  zenith_y = header_height * cell + reach
+  legend_left = zenith_x + reach + margin * cell
+  right = max(legend_left + key.width() * cell, (margin + font.width(caption)) * cell)
+  var image = Canvas(Size(right + margin * cell), Size(zenith_y + reach + 1), color.background)
 
-  font.write(edit image, map.mount.kind.title, margin * dot, margin * dot, 2 * dot, color.ink)
-  font.write(edit image, caption, margin * dot, (margin + 20) * dot, dot, color.ink)
-  Scales { dome: map.dome, zenith_x, zenith_y, dot }.draw(edit image)
-  key_place = Place { left: legend_left, top: zenith_y - key.height() * dot / 2, dot }
+  font.write(edit image, map.mount.kind.title, margin * cell, margin * cell, 2 * cell, color.ink)
+  font.write(edit image, caption, margin * cell, (margin + 20) * cell, cell, color.ink)
+  Scales { dome: map.dome, zenith_x, zenith_y, cell }.draw(edit image)
+  key_place = Place { left: legend_left, top: zenith_y - key.height() * cell / 2, cell }
   key.draw(edit image, key_place)
 
   Picture { image, zenith_x, zenith_y, key, key_place }

@@ -6,12 +6,12 @@ import ./color
 import ./dome { Dome, Elevation }
 import ./font
 
-// How far they reach beyond the horizon, in the font's dots.
+// How far they reach beyond the horizon, in the font's cells.
 pub const ring_width = 36
 pub const ruler_width = 30
 
-// `dot` is the pixels in one of the font's dots.
-pub data Scales { dome: Dome, zenith_x: Int, zenith_y: Int, dot: Int }
+// `cell` is the pixels in one of the font's cells.
+pub data Scales { dome: Dome, zenith_x: Int, zenith_y: Int, cell: Int }
 
 pub fn Scales.draw(self, edit image: Canvas) {
   claim image.has_size_of(old image)
@@ -36,15 +36,15 @@ fn Scales.draw_ring(self, edit image: Canvas) {
   for azimuth in 0..360 by 10 {
     is_labeled = azimuth % 30 == 0
     tick_end = if is_labeled { 8 } else { 5 }
-    for beyond in 2 * @dot..tick_end * @dot {
+    for beyond in 2 * @cell..tick_end * @cell {
       (x, y) = @beyond_horizon(azimuth, beyond)
-      image.fill(x - @dot / 2, y - @dot / 2, @dot, @dot, color.faint_ink)
+      image.fill(x - @cell / 2, y - @cell / 2, @cell, @cell, color.faint_ink)
     }
 
     if is_labeled {
-      (x, y) = @beyond_horizon(azimuth, 20 * @dot)
-      dot = if azimuth % 90 == 0 { 2 * @dot } else { @dot }
-      write_centered(edit image, azimuth_label(azimuth), x, y, dot)
+      (x, y) = @beyond_horizon(azimuth, 20 * @cell)
+      cell = if azimuth % 90 == 0 { 2 * @cell } else { @cell }
+      write_centered(edit image, azimuth_label(azimuth), x, y, cell)
     }
   }
 }
@@ -62,26 +62,26 @@ fn Scales.draw_ruler(self, edit image: Canvas) {
   claim image.has_size_of(old image)
   claim if (old image).is_plain() { image.is_plain() }
 
-  x = @zenith_x - @dome.radius - ring_width * @dot
+  x = @zenith_x - @dome.radius - ring_width * @cell
   top = @zenith_y - @dome.radius
-  image.fill(x, top - @dot / 2, @dot, 2 * @dome.radius + @dot, color.faint_ink)
-  font.write(edit image, "ELEVATION", x - ruler_width * @dot, top - 18 * @dot, @dot, color.ink)
+  image.fill(x, top - @cell / 2, @cell, 2 * @dome.radius + @cell, color.faint_ink)
+  font.write(edit image, "ELEVATION", x - ruler_width * @cell, top - 18 * @cell, @cell, color.ink)
 
   for elevation in 0..=90 by 15 {
     invariant if (old image).is_plain() { image.is_plain() }
 
     distance = @dome.pixels_from_zenith(Elevation(F64(elevation)))
     for y in [@zenith_y - distance, @zenith_y + distance] {
-      image.fill(x - 5 * @dot, y - @dot / 2, 5 * @dot, @dot, color.faint_ink)
-      write_centered(edit image, "{elevation}°".pad_start(3), x - 18 * @dot, y, @dot)
+      image.fill(x - 5 * @cell, y - @cell / 2, 5 * @cell, @cell, color.faint_ink)
+      write_centered(edit image, "{elevation}°".pad_start(3), x - 18 * @cell, y, @cell)
     }
   }
 }
 
-fn write_centered(edit image: Canvas, text: Str, x: Int, y: Int, dot: Int) {
+fn write_centered(edit image: Canvas, text: Str, x: Int, y: Int, cell: Int) {
   claim image.has_size_of(old image)
   claim if (old image).is_plain() { image.is_plain() }
 
-  left = x - font.width(text) * dot / 2
-  font.write(edit image, text, left, y - font.height * dot / 2, dot, color.ink)
+  left = x - font.width(text) * cell / 2
+  font.write(edit image, text, left, y - font.height * cell / 2, cell, color.ink)
 }

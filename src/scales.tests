@@ -1,7 +1,7 @@
 import ./dome { Offset, Pixel, Radius }
 import ./reader { read_labels }
 
-const scales = Scales { dome: Dome { radius: 180 }, zenith_x: 250, zenith_y: 220, dot: 1 }
+const scales = Scales { dome: Dome { radius: 180 }, zenith_x: 250, zenith_y: 220, cell: 1 }
 
 fn drawn() -> Canvas {
   var image = Canvas(470, 440, color.background)
@@ -39,13 +39,13 @@ test "nothing is drawn where the sky would cover it" {
 
 // Draws the scales of any dome, with the lettering that a picture would give it.
 fn drawn_for(radius: Radius) -> (Scales, Canvas) {
-  dot = radius / 150
-  reach = radius + ring_width * dot
+  cell = radius / 150
+  reach = radius + ring_width * cell
   sized = Scales {
     dome: Dome { radius },
-    zenith_x: ruler_width * dot + reach,
+    zenith_x: ruler_width * cell + reach,
     zenith_y: reach,
-    dot,
+    cell,
   }
 
   var image = Canvas(Size(sized.zenith_x + reach), Size(2 * reach), color.background)
@@ -66,8 +66,8 @@ fn whole_degrees(radians: F64) -> Int {
 
 test "each label on the ring names the azimuth of the sky beside it" {
   (sized, image) = drawn_for(each(150, 299, 300, 451))
-  ruler_x = sized.zenith_x - sized.dome.radius - ring_width * sized.dot
-  ring = read_labels(image, sized.dot)
+  ruler_x = sized.zenith_x - sized.dome.radius - ring_width * sized.cell
+  ring = read_labels(image, sized.cell)
     .filter(label => label.left > ruler_x)
     .map(label => (sized.azimuth_toward(label.middle_x(), label.middle_y()), label.text))
 
@@ -89,10 +89,10 @@ test "each label on the ring names the azimuth of the sky beside it" {
 
 test "the ring has a tick every 10 degrees" {
   (sized, image) = drawn_for(each(150, 451))
-  ruler_x = sized.zenith_x - sized.dome.radius - ring_width * sized.dot
+  ruler_x = sized.zenith_x - sized.dome.radius - ring_width * sized.cell
   var azimuths = Set<Int>()
   for y, row in image.rows {
-    for x in ruler_x + sized.dot..row.size {
+    for x in ruler_x + sized.cell..row.size {
       if row[x] == color.faint_ink { azimuths.add(sized.azimuth_toward(x, y)) }
     }
   }
@@ -102,8 +102,8 @@ test "the ring has a tick every 10 degrees" {
 
 test "each label on the ruler names the elevation of the sky that's level with it" {
   (sized, image) = drawn_for(each(150, 299, 300, 451))
-  ruler_x = sized.zenith_x - sized.dome.radius - ring_width * sized.dot
-  ruler = read_labels(image, sized.dot).filter(label => label.left < ruler_x)
+  ruler_x = sized.zenith_x - sized.dome.radius - ring_width * sized.cell
+  ruler = read_labels(image, sized.cell).filter(label => label.left < ruler_x)
   expect ruler.size == 14 and ruler[0].text == "ELEVATION"
 
   for label in ruler[1..] {
