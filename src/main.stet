@@ -18,12 +18,12 @@ import ./sky_map { SkyMap }
 // passes each mount fails, and when.
 data Options {
   folder: cli.File,
-  speed: Speed,          // how fast the pass crosses the sky, in degrees per second
-  limit: Speed,          // the motors' top speed, in degrees per second
-  latitude: Latitude,    // the site's latitude in degrees, negative in the south
-  radius: Radius = 300,  // the dome's radius in pixels
-  passes: cli.File?,     // real passes to judge, in lines of NAME,TIME,AZIMUTH,ELEVATION
-  plot: Bool,            // put a pink dot on the maps for each line of --passes that's up
+  speed: Speed,             // how fast the pass crosses the sky, in degrees per second
+  limit: Speed,             // the motors' top speed, in degrees per second
+  latitude: Latitude,       // the site's latitude in degrees, negative in the south
+  radius: MapRadius = 300,  // the dome's radius in pixels
+  passes: cli.File?,        // real passes to judge, in lines of NAME,TIME,AZIMUTH,ELEVATION
+  plot: Bool,               // put a pink dot on the maps for each line of --passes that's up
 } where not plot or passes is not none, "--plot needs --passes"
 
 Options is cli.Cli {
@@ -35,7 +35,8 @@ Options is cli.Cli {
   passes as "--passes FILE"
 }
 
-type Radius = Int where picture.min_radius <= it <= dome.max_radius
+// A dome can be smaller than this, but then a picture has no room for its lettering.
+type MapRadius = Int where picture.min_radius <= it <= dome.max_radius
 
 fn save_maps(options: Options, folder: Path, plotted: [Pass]?) {
   // Every picture is drawn for what was asked, and no failure to save one is hidden.
