@@ -1,12 +1,6 @@
 // Sorts rates into bands, from the pass's own speed up to the motor limit.
 import ./color { Color, band_count }
-
-// Degrees per second, as a whole number of thousandths.
-pub type Rate = Decimal(3)
-pub type Speed = Rate where it > 0, "has to be above 0"
-
-// What a mount needs at one point of the sky.
-pub type Demand = finite(Rate) | unbounded
+import ./rates { Demand, Rate, Speed }
 
 // The bands from 0 up are the ramp's, and the last is for the limit and all that's above it.
 pub type Band = Int where 0 <= it <= band_count

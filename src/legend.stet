@@ -1,8 +1,9 @@
 // The key to a map's colors. Sizes here are in the font's cells.
 import ./canvas { Canvas }
 import ./color { Color, band_count }
-import ./color_bar { ColorBar, Demand, Rate, Span, band_color }
+import ./color_bar { ColorBar, Span, band_color }
 import ./font
+import ./rates { Demand, Rate }
 
 const heading = "DEGREES PER SECOND"
 const row_height = 18

@@ -1,4 +1,4 @@
-import ./color_bar { Speed }
+import ./rates { Speed }
 import ./reader { Entry, read_labels, read_legend }
 
 fn labels(speed: Speed, limit: Speed) -> List<Text> {

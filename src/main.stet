@@ -2,7 +2,7 @@
 import cli
 import io
 import unix { Stderr }
-import ./color_bar { ColorBar, Speed }
+import ./color_bar { ColorBar }
 import ./dome { Dome }
 import ./links
 import ./map_files
@@ -10,6 +10,7 @@ import ./mount { Kind, Latitude, Mount }
 import ./pass { Pass }
 import ./pass_file
 import ./picture
+import ./rates { Speed }
 import ./report
 import ./sky_map { SkyMap }
 

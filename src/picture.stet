@@ -1,12 +1,12 @@
 // Lays out a whole image: a title, the dome with its scales, and the legend on its right.
 import ./canvas { Canvas }
 import ./color { Color }
-import ./color_bar { Demand }
 import ./dome { Dome, Pixel }
 import ./font
 import ./legend { Legend, Place }
 import ./pass { Pass }
 import ./plot
+import ./rates { Demand }
 import ./scales { Scales }
 import ./sky_map { SkyMap }
 

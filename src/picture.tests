@@ -1,7 +1,7 @@
-import ./color_bar { Speed }
 import ./dome { Elevation, Offset, Radius }
 import ./mount { Kind, Latitude }
 import ./pass { Azimuth }
+import ./rates { Speed }
 import ./reader { Entry, read_labels, read_legend }
 import ./samples { map_of, pass_through, point_at }
 

@@ -1,8 +1,8 @@
 // Reads the text in an image from its pixels, as a person would, knowing nothing of the layout.
 import ./canvas { Canvas }
 import ./color { Color }
-import ./color_bar { Demand, Rate }
 import ./font
+import ./rates { Demand, Rate }
 
 // A run of text. `left` and `top` are in pixels, and `cell` is the pixels in one of its cells.
 pub data Label { text: Text, left: Int, top: Int, cell: Int }

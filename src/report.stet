@@ -1,7 +1,7 @@
 // The text that says which passes each mount keeps up with, and the warnings that go with it.
-import ./color_bar { Speed }
 import ./mount { Kind, Latitude, Mount }
 import ./pass { Pass, far_degrees }
+import ./rates { Speed }
 import ./verdict { Verdict }
 
 pub fn write(passes: [Pass], latitude: Latitude, limit: Speed) -> Text {

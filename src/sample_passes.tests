@@ -1,8 +1,8 @@
 // Files of passes that several tests use. Their reports are spelled out in report.tests alone, and
 // the tests of the whole program check that it prints those, by `report_on`.
-import ./color_bar { Speed }
 import ./mount { Latitude }
 import ./pass_file
+import ./rates { Speed }
 import ./report
 
 pub fn report_on(file: Str, latitude: Latitude = 40.0, limit: Speed = 5) -> Text {

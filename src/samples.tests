@@ -1,8 +1,9 @@
 // Values that the tests of several modules start from.
-import ./color_bar { ColorBar, Speed }
+import ./color_bar { ColorBar }
 import ./dome { Dome, Elevation, Radius }
 import ./mount { Kind, Latitude, Mount }
 import ./pass { Azimuth, Pass, Point }
+import ./rates { Speed }
 import ./sky_map { SkyMap }
 
 pub fn map_of(

@@ -1,9 +1,10 @@
 // What one mount needs at each pixel of the dome, and the colors that show it.
 import ./canvas { Canvas }
 import ./color { Color }
-import ./color_bar { ColorBar, Demand, Rate, Speed }
+import ./color_bar { ColorBar }
 import ./dome { Dome, Offset, Pixel }
 import ./mount { Mount }
+import ./rates { Demand, Rate, Speed }
 
 pub data SkyMap { mount: Mount, dome: Dome, speed: Speed, bar: ColorBar }
   where bar.starts[0] == min(speed, bar.limit), "the bar has to be made for the pass's speed"

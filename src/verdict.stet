@@ -4,9 +4,9 @@
 // target only nears a keyhole or only leaves it. There, each axis's rate only rises or only falls,
 // so it peaks at one end, and crosses the limit at most once.
 import ./arc { Arc, Part }
-import ./color_bar { Demand, Rate, Speed }
 import ./mount { Axis, Mount }
 import ./pass { Pass }
+import ./rates { Demand, Rate, Speed }
 import ./stretch { Stretch }
 
 // The most that a pass needs from a mount, and when that's over the limit.
