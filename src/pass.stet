@@ -39,8 +39,14 @@ fn Point.is_far_from(self, other: Point) -> Bool {
   space.angle_between(@direction, other.direction) > far_degrees.to_radians() + rounding_error
 }
 
-// `line` is the number of the pass's first line in its file.
-pub data Pass { name: Text, line: Int, points: List<Point> }
+pub data Pass { name: Text, points: List<Point> }
+
+// Returns the number of the pass's first line in its file.
+pub fn Pass.line(self) -> Int {
+  require not @points.is_empty()
+
+  @points[0].line
+}
 
 // The shorter arc between two points that are below the horizon is below it too.
 pub fn Pass.rises(self) -> Bool { @points.any(point => point.direction.z >= 0.0) }

@@ -69,13 +69,13 @@ fn Reader.add(edit self, number: Int, line: [u8]) {
     if previous.is_opposite(point) { fail Refusal.bad_line(number, :opposite) }
     open.points.push(point)
   } else {
-    @open = Pass { name, line: number, points: [point] }
+    @open = Pass { name, points: [point] }
   }
 }
 
 fn Reader.end_pass(edit self) {
   open = @open.take() else return
-  if open.points.size < 2 { fail Refusal.bad_line(open.line, :alone) }
+  if open.points.size < 2 { fail Refusal.bad_line(open.line(), :alone) }
   @passes.push(open)
 }
 

@@ -5,7 +5,7 @@ fn line(name: Str, second: Int, angles: Str = "10,20") -> Text {
 
 // Lists each pass's name, first line and number of points.
 fn outline(contents: [u8]) -> Text {
-  parse(contents).map(found => "{found.name}:{found.line}:{found.points.size}").join(" ")
+  parse(contents).map(found => "{found.name}:{found.line()}:{found.points.size}").join(" ")
 }
 
 fn moment(text: Str) -> Moment { time.parse(text) else panic("that's a time") }

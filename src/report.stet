@@ -42,7 +42,7 @@ pub fn warnings(passes: [Pass]) -> Text {
   text
 }
 
-fn heading(track: Pass) -> Text { "{track.name} (line {track.line})" }
+fn heading(track: Pass) -> Text { "{track.name} (line {track.line()})" }
 
 fn describe(kind: Kind, found: Verdict) -> Text {
   peak = match found.peak {

@@ -21,4 +21,4 @@ pub fn point_at(azimuth: F64, elevation: F64, ms: Int = 0) -> Point {
   Point(1, Moment.from_ms(ms), Azimuth(azimuth), Elevation(elevation))
 }
 
-pub fn pass_through(take points: List<Point>) -> Pass { Pass { name: "A", line: 1, points } }
+pub fn pass_through(take points: List<Point>) -> Pass { Pass { name: "A", points } }
