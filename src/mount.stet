@@ -105,8 +105,9 @@ pub type Axis = fixed | carried
 // Returns a unit vector in the sky frame that points at one keyhole, and away from the other.
 pub fn Mount.fixed_axis(self) -> Vec3<F64> { @from_sky.transpose().z }
 
-// A real pass is unreachable when it's nearer to a keyhole than the angle with this sine.
-const keyhole_sine = (0.0005).to_radians().sin() - rounding_error
+// A real pass is unreachable when it's nearer to a keyhole than this.
+const keyhole_degrees = 0.0005
+const keyhole_sine = keyhole_degrees.to_radians().sin() - rounding_error
 
 // A value with its derivative along one pass.
 type AlongPass = Dual<F64, 1>

@@ -27,9 +27,12 @@ pub fn Point.new(line: Int, time: Moment, azimuth: Azimuth, elevation: Elevation
   Point { line, time, azimuth, elevation, direction: Vec3.of(bearing * slope.x, slope.y) }
 }
 
-// Reports whether two points are so nearly opposite that neither arc between them is the shorter.
+// Two points that are within this of opposite have no arc between them that's plainly the shorter.
+const opposite_degrees = 0.0005
+
 pub fn Point.is_opposite(self, other: Point) -> Bool {
-  space.angle_between(@direction, -other.direction) <= (0.0005).to_radians() + rounding_error
+  space.angle_between(@direction, -other.direction)
+    <= opposite_degrees.to_radians() + rounding_error
 }
 
 // Two lines that are more than this far apart don't settle what happened between them.
