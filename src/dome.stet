@@ -15,6 +15,26 @@ pub data Pixel { right: Offset, up: Offset }
 
 pub const zenith = Pixel { right: 0, up: 0 }
 
+// Returns the pixel whose center is nearest to the point that's `distance` pixels from the zenith,
+// at an azimuth in degrees.
+pub fn Pixel.toward(azimuth: F64, distance: F64) -> Pixel {
+  offset = space.direction_from_degrees(azimuth) * distance
+  north = offset.x.round().to_int() else panic("the point is near the dome")
+  east = offset.y.round().to_int() else panic("the point is near the dome")
+  Pixel { right: Offset(-east), up: Offset(north) }
+}
+
+// Where a dome is in an image: the column and row of its zenith, which its pixels are counted from.
+pub data Origin { x: Int, y: Int }
+
+// Returns the dome's pixel that's at a column and row of the image.
+pub fn Origin.pixel_at(self, x: Int, y: Int) -> Pixel {
+  Pixel { right: Offset(x - @x), up: Offset(@y - y) }
+}
+
+// Returns the column and row of the image that one of the dome's pixels is at.
+pub fn Origin.locate(self, pixel: Pixel) -> (Int, Int) { (@x + pixel.right, @y - pixel.up) }
+
 // The circle is centered on a pixel's center, so every dome has exactly one zenith pixel.
 pub data Dome { radius: Radius }
 

@@ -15,6 +15,12 @@ test "north is at the top and east is on the left" {
   expect dome.direction(Pixel { right: -90, up: 0 }) == vec3(1.0, 0.0, 0.0)
 }
 
+test "an image's rows count down, and a dome's count up" {
+  origin = Origin { x: 100, y: 200 }
+  expect origin.locate(Pixel { right: 3, up: 4 }) == (103, 196)
+  expect origin.pixel_at(103, 196) == Pixel { right: 3, up: 4 }
+}
+
 test "elevation falls evenly toward the horizon" {
   degrees = each(0..=90)
   distance = dome.pixels_from_zenith(Elevation(F64(degrees)))

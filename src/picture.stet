@@ -1,7 +1,7 @@
 // Lays out a whole image: a title, the dome with its scales, and the legend on its right.
 import ./canvas { Canvas }
 import ./color { Color }
-import ./dome { Dome, Pixel }
+import ./dome { Dome, Origin, Pixel }
 import ./font
 import ./legend { Legend, Place }
 import ./pass { Pass }
@@ -17,22 +17,22 @@ pub const min_radius = 150
 const margin = 12
 const header_height = 48
 
-pub data Picture { image: Canvas, zenith_x: Int, zenith_y: Int, key: Legend, key_place: Place }
+pub data Picture { image: Canvas, origin: Origin, key: Legend, key_place: Place }
 
 spec fn Picture.holds_whole(self, sky: Dome) -> Bool {
-  sky.radius <= @zenith_x < @image.width - sky.radius
-    and sky.radius <= @zenith_y < @image.rows.size - sky.radius
+  sky.radius <= @origin.x < @image.width - sky.radius
+    and sky.radius <= @origin.y < @image.rows.size - sky.radius
 }
 
 spec fn Picture.color_at(self, pixel: Pixel) -> Color {
-  @image.rows[@zenith_y - pixel.up][@zenith_x + pixel.right]
+  @image.rows[@origin.y - pixel.up][@origin.x + pixel.right]
 }
 
 spec fn Picture.is_in_circle(self, sky: Dome, x: Int, y: Int) -> Bool {
-  (x - @zenith_x) * (x - @zenith_x) + (@zenith_y - y) * (@zenith_y - y) <= sky.radius * sky.radius
+  (x - @origin.x) * (x - @origin.x) + (@origin.y - y) * (@origin.y - y) <= sky.radius * sky.radius
 }
 
-spec fn Picture.has_key_beside(self, sky: Dome) -> Bool { @key_place.left > @zenith_x + sky.radius }
+spec fn Picture.has_key_beside(self, sky: Dome) -> Bool { @key_place.left > @origin.x + sky.radius }
 
 spec fn is_dotted(sky: Dome, plotted: [Pass]?, pixel: Pixel) -> Bool {
   plotted is some(passes) and plot.covers(sky, passes, pixel.right, pixel.up)
@@ -81,9 +81,9 @@ pub fn draw(map: SkyMap, plotted: [Pass]? = none) -> Picture {
 
   // The sky goes on after the frame, so that nothing but a dot can hide a rate.
   var picture = draw_frame(map, has_dots: plotted is not none)
-  map.paint(edit picture.image, picture.zenith_x, picture.zenith_y)
+  map.paint(edit picture.image, picture.origin)
   if plotted is some(passes) {
-    plot.paint(edit picture.image, map.dome, passes, picture.zenith_x, picture.zenith_y)
+    plot.paint(edit picture.image, map.dome, passes, picture.origin)
   }
 
   picture
@@ -106,19 +106,22 @@ fn draw_frame(map: SkyMap, has_dots: Bool) -> Picture {
   caption = caption_for(map)
 
   reach = radius + scales.ring_width * cell
-  zenith_x = (margin + scales.ruler_width) * cell + reach
-  zenith_y = header_height * cell + reach
-  legend_left = zenith_x + reach + margin * cell
+  origin = Origin {
+    x: (margin + scales.ruler_width) * cell + reach,
+    y: header_height * cell + reach,
+  }
+
+  legend_left = origin.x + reach + margin * cell
   right = max(legend_left + key.width() * cell, (margin + font.width(caption)) * cell)
-  var image = Canvas(Size(right + margin * cell), Size(zenith_y + reach + 1), color.background)
+  var image = Canvas(Size(right + margin * cell), Size(origin.y + reach + 1), color.background)
 
   font.write(edit image, map.mount.kind.title, margin * cell, margin * cell, 2 * cell, color.ink)
   font.write(edit image, caption, margin * cell, (margin + 20) * cell, cell, color.ink)
-  Scales { dome: map.dome, zenith_x, zenith_y, cell }.draw(edit image)
-  key_place = Place { left: legend_left, top: zenith_y - key.height() * cell / 2, cell }
+  Scales { dome: map.dome, origin, cell }.draw(edit image)
+  key_place = Place { left: legend_left, top: origin.y - key.height() * cell / 2, cell }
   key.draw(edit image, key_place)
 
-  Picture { image, zenith_x, zenith_y, key, key_place }
+  Picture { image, origin, key, key_place }
 }
 
 fn caption_for(map: SkyMap) -> Text {

@@ -44,7 +44,7 @@ fn expect_true_legend(map: SkyMap) {
       pixel = Pixel { right: Offset(right), up: Offset(up) }
       if not map.dome.is_sky(pixel) { continue }
       shown.add(
-        (picture.image.rows[picture.zenith_y - up][picture.zenith_x + right], map.demand(pixel))
+        (picture.image.rows[picture.origin.y - up][picture.origin.x + right], map.demand(pixel))
       )
     }
   }
@@ -118,8 +118,8 @@ test "dots change only the sky near their points, and never a red or white pixel
   var may_be_pink = Set<(Int, Int)>(), must_be_pink = Set<(Int, Int)>()
   for (azimuth, elevation) in (first + second).filter(angles => angles.1 >= 0.0) {
     distance = 150.0 * (1.0 - elevation / 90.0)
-    x = F64(plain.zenith_x) - distance * azimuth.to_radians().sin()
-    y = F64(plain.zenith_y) - distance * azimuth.to_radians().cos()
+    x = F64(plain.origin.x) - distance * azimuth.to_radians().sin()
+    y = F64(plain.origin.y) - distance * azimuth.to_radians().cos()
     for column in x.to_int_clamped() - 2..=x.to_int_clamped() + 2 {
       for row in y.to_int_clamped() - 2..=y.to_int_clamped() + 2 {
         gap = max((F64(column) - x).abs(), (F64(row) - y).abs())
@@ -132,7 +132,7 @@ test "dots change only the sky near their points, and never a red or white pixel
   for y, row in plain.image.rows {
     for x, before in row[..plain.key_place.left] {
       after = plotted.image.rows[y][x]
-      squared = (x - plain.zenith_x).pow(2) + (y - plain.zenith_y).pow(2)
+      squared = (x - plain.origin.x).pow(2) + (y - plain.origin.y).pow(2)
       if squared > 150 * 150 or before == color.limit or before == color.unreachable {
         expect after == before
       } else if after == color.pass_point {

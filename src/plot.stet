@@ -1,8 +1,7 @@
 // The dots that show where real passes run: one for each point that isn't below the horizon.
-import extra/space
 import ./canvas { Canvas }
 import ./color
-import ./dome { Dome, Offset, Pixel }
+import ./dome { Dome, Offset, Origin, Pixel }
 import ./pass { Pass, Point }
 
 // A dot reaches one pixel each way for every this many of the radius, rounded up.
@@ -27,17 +26,23 @@ spec fn is_in_dot(sky: Dome, center: Pixel, right: Int, up: Int) -> Bool {
 }
 
 // Reports whether `image` is `before` with just the chosen pixels made pink, apart from any that
-// were red or white.
-spec fn is_pink_where(image: Canvas, before: Canvas, is_chosen: fn(Int, Int) -> Bool) -> Bool {
+// were red or white. They're chosen by how far they are to the right of the zenith and above it.
+spec fn is_pink_where(
+  image: Canvas,
+  before: Canvas,
+  origin: Origin,
+  is_chosen: fn(Int, Int) -> Bool,
+) -> Bool {
   image.has_size_of(before) and image.every_pixel((x, y, now) => {
     was = before.rows[y][x]
-    now == if is_chosen(x, y) and not was.shows_trouble() { color.pass_point } else { was }
+    is_pink = is_chosen(x - origin.x, origin.y - y) and not was.shows_trouble()
+    now == if is_pink { color.pass_point } else { was }
   })
 }
 
-// Paints the dots around a zenith at (zenith_x, zenith_y), and leaves every other pixel as it was.
-pub fn paint(edit image: Canvas, sky: Dome, passes: [Pass], zenith_x: Int, zenith_y: Int) {
-  claim is_pink_where(image, old image, (x, y) => covers(sky, passes, x - zenith_x, zenith_y - y))
+// Paints the dots, and leaves every other pixel as it was.
+pub fn paint(edit image: Canvas, sky: Dome, passes: [Pass], origin: Origin) {
+  claim is_pink_where(image, old image, origin, (right, up) => covers(sky, passes, right, up))
 
   for track in passes {
     spec earlier = image
@@ -45,44 +50,40 @@ pub fn paint(edit image: Canvas, sky: Dome, passes: [Pass], zenith_x: Int, zenit
       invariant is_pink_where(
         image,
         earlier,
-        (x, y) => is_in_dots(sky, track.points[..at], x - zenith_x, zenith_y - y),
+        origin,
+        (right, up) => is_in_dots(sky, track.points[..at], right, up),
       )
 
-      if point.elevation >= 0.0 {
-        paint_dot(edit image, sky, center_of(sky, point), zenith_x, zenith_y)
-      }
+      if point.elevation >= 0.0 { paint_dot(edit image, sky, center_of(sky, point), origin) }
     }
   }
 }
 
-fn paint_dot(edit image: Canvas, sky: Dome, center: Pixel, zenith_x: Int, zenith_y: Int) {
-  claim is_pink_where(
-    image,
-    old image,
-    (x, y) => is_in_dot(sky, center, x - zenith_x, zenith_y - y),
-  )
+fn paint_dot(edit image: Canvas, sky: Dome, center: Pixel, origin: Origin) {
+  claim is_pink_where(image, old image, origin, (right, up) => is_in_dot(sky, center, right, up))
 
   reach = sky.radius.ceil_div(radius_per_reach)
   spec before = image
-  for up in center.up - reach..center.up + reach + 1 {
+  for row in center.up - reach..center.up + reach + 1 {
     invariant is_pink_where(
       image,
       before,
-      (x, y) => zenith_y - y < up and is_in_dot(sky, center, x - zenith_x, zenith_y - y),
+      origin,
+      (right, up) => up < row and is_in_dot(sky, center, right, up),
     )
 
     spec below = image
-    for right in center.right - reach..center.right + reach + 1 {
+    for column in center.right - reach..center.right + reach + 1 {
       invariant is_pink_where(
         image,
         below,
-        (x, y) => zenith_y - y == up
-          and x - zenith_x < right
-          and is_in_dot(sky, center, x - zenith_x, up),
+        origin,
+        (right, up) => up == row and right < column and is_in_dot(sky, center, right, row),
       )
 
-      if sky.is_sky(Pixel { right: Offset(right), up: Offset(up) }) {
-        (x, y) = (zenith_x + right, zenith_y - up)
+      pixel = Pixel { right: Offset(column), up: Offset(row) }
+      if sky.is_sky(pixel) {
+        (x, y) = origin.locate(pixel)
         if not image.rows[y][x].shows_trouble() { image.set(x, y, color.pass_point) }
       }
     }
@@ -92,9 +93,5 @@ fn paint_dot(edit image: Canvas, sky: Dome, center: Pixel, zenith_x: Int, zenith
 // Returns the pixel whose center is nearest to a point. At the horizon, that may be just outside
 // the circle.
 fn center_of(sky: Dome, point: Point) -> Pixel {
-  distance = F64(sky.radius) * (90.0 - point.elevation) / 90.0
-  offset = space.direction_from_degrees(F64(point.azimuth)) * distance
-  north = offset.x.round().to_int() else panic("a point is near the dome")
-  east = offset.y.round().to_int() else panic("a point is near the dome")
-  Pixel { right: Offset(-east), up: Offset(north) }
+  Pixel.toward(point.azimuth, F64(sky.radius) * (90.0 - point.elevation) / 90.0)
 }

@@ -54,7 +54,7 @@ fn painted(
   var before = Canvas(2 * radius + 1, 2 * radius + 1, color.background)
   before.set(radius, radius, middle)
   var image = copy before
-  paint(edit image, Dome { radius }, [pass_through(points)], radius, radius)
+  paint(edit image, Dome { radius }, [pass_through(points)], Origin { x: radius, y: radius })
 
   var changed = List<(Int, Int)>()
   for y, row in image.rows {

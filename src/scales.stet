@@ -1,9 +1,8 @@
 // The azimuth ring around the dome, and the elevation ruler on its left. They stay off the sky,
 // where a grid would hide rates.
-import extra/space
 import ./canvas { Canvas }
 import ./color
-import ./dome { Dome, Elevation }
+import ./dome { Dome, Elevation, Origin, Pixel }
 import ./font
 
 // How far they reach beyond the horizon, in the font's cells.
@@ -11,7 +10,7 @@ pub const ring_width = 36
 pub const ruler_width = 30
 
 // `cell` is the pixels in one of the font's cells.
-pub data Scales { dome: Dome, zenith_x: Int, zenith_y: Int, cell: Int }
+pub data Scales { dome: Dome, origin: Origin, cell: Int }
 
 pub fn Scales.draw(self, edit image: Canvas) {
   claim image.has_size_of(old image)
@@ -49,12 +48,9 @@ fn Scales.draw_ring(self, edit image: Canvas) {
   }
 }
 
-// Returns the pixel that's a number of pixels outside the circle, at an azimuth in degrees.
+// Returns the column and row that are some pixels outside the circle, at an azimuth in degrees.
 fn Scales.beyond_horizon(self, azimuth: Int, beyond: Int) -> (Int, Int) {
-  offset = space.direction_from_degrees(F64(azimuth)) * F64(@dome.radius + beyond)
-  north = offset.x.round().to_int() else panic("the ring is near the dome")
-  east = offset.y.round().to_int() else panic("the ring is near the dome")
-  (@zenith_x - east, @zenith_y - north)
+  @origin.locate(Pixel.toward(F64(azimuth), F64(@dome.radius + beyond)))
 }
 
 // The ruler runs beside the meridian, on which all the keyholes lie.
@@ -62,8 +58,8 @@ fn Scales.draw_ruler(self, edit image: Canvas) {
   claim image.has_size_of(old image)
   claim if (old image).is_plain() { image.is_plain() }
 
-  x = @zenith_x - @dome.radius - ring_width * @cell
-  top = @zenith_y - @dome.radius
+  x = @origin.x - @dome.radius - ring_width * @cell
+  top = @origin.y - @dome.radius
   image.fill(x, top - @cell / 2, @cell, 2 * @dome.radius + @cell, color.faint_ink)
   font.write(edit image, "ELEVATION", x - ruler_width * @cell, top - 18 * @cell, @cell, color.ink)
 
@@ -71,7 +67,7 @@ fn Scales.draw_ruler(self, edit image: Canvas) {
     invariant if (old image).is_plain() { image.is_plain() }
 
     distance = @dome.pixels_from_zenith(Elevation(F64(elevation)))
-    for y in [@zenith_y - distance, @zenith_y + distance] {
+    for y in [@origin.y - distance, @origin.y + distance] {
       image.fill(x - 5 * @cell, y - @cell / 2, 5 * @cell, @cell, color.faint_ink)
       write_centered(edit image, "{elevation}°".pad_start(3), x - 18 * @cell, y, @cell)
     }

@@ -1,7 +1,7 @@
-import ./dome { Offset, Pixel, Radius }
+import ./dome { Offset, Radius }
 import ./reader { read_labels }
 
-const scales = Scales { dome: Dome { radius: 180 }, zenith_x: 250, zenith_y: 220, cell: 1 }
+const scales = Scales { dome: Dome { radius: 180 }, origin: Origin { x: 250, y: 220 }, cell: 1 }
 
 fn drawn() -> Canvas {
   var image = Canvas(470, 440, color.background)
@@ -43,19 +43,18 @@ fn drawn_for(radius: Radius) -> (Scales, Canvas) {
   reach = radius + ring_width * cell
   sized = Scales {
     dome: Dome { radius },
-    zenith_x: ruler_width * cell + reach,
-    zenith_y: reach,
+    origin: Origin { x: ruler_width * cell + reach, y: reach },
     cell,
   }
 
-  var image = Canvas(Size(sized.zenith_x + reach), Size(2 * reach), color.background)
+  var image = Canvas(Size(sized.origin.x + reach), Size(2 * reach), color.background)
   sized.draw(edit image)
   (sized, image)
 }
 
 // Returns the azimuth of the sky that lies toward a pixel, going by the dome and not the ring.
 fn Scales.azimuth_toward(self, x: Int, y: Int) -> Int {
-  halfway = Pixel { right: Offset((x - @zenith_x) / 2), up: Offset((@zenith_y - y) / 2) }
+  halfway = Pixel { right: Offset((x - @origin.x) / 2), up: Offset((@origin.y - y) / 2) }
   direction = @dome.direction(halfway)
   whole_degrees(direction.x.atan2(direction.y)).floor_mod(360)
 }
@@ -66,7 +65,7 @@ fn whole_degrees(radians: F64) -> Int {
 
 test "each label on the ring names the azimuth of the sky beside it" {
   (sized, image) = drawn_for(each(150, 299, 300, 451))
-  ruler_x = sized.zenith_x - sized.dome.radius - ring_width * sized.cell
+  ruler_x = sized.origin.x - sized.dome.radius - ring_width * sized.cell
   ring = read_labels(image, sized.cell)
     .filter(label => label.left > ruler_x)
     .map(label => (sized.azimuth_toward(label.middle_x(), label.middle_y()), label.text))
@@ -89,7 +88,7 @@ test "each label on the ring names the azimuth of the sky beside it" {
 
 test "the ring has a tick every 10 degrees" {
   (sized, image) = drawn_for(each(150, 451))
-  ruler_x = sized.zenith_x - sized.dome.radius - ring_width * sized.cell
+  ruler_x = sized.origin.x - sized.dome.radius - ring_width * sized.cell
   var azimuths = Set<Int>()
   for y, row in image.rows {
     for x in ruler_x + sized.cell..row.size {
@@ -102,12 +101,12 @@ test "the ring has a tick every 10 degrees" {
 
 test "each label on the ruler names the elevation of the sky that's level with it" {
   (sized, image) = drawn_for(each(150, 299, 300, 451))
-  ruler_x = sized.zenith_x - sized.dome.radius - ring_width * sized.cell
+  ruler_x = sized.origin.x - sized.dome.radius - ring_width * sized.cell
   ruler = read_labels(image, sized.cell).filter(label => label.left < ruler_x)
   expect ruler.size == 14 and ruler[0].text == "ELEVATION"
 
   for label in ruler[1..] {
-    on_meridian = Pixel { right: 0, up: Offset(sized.zenith_y - label.middle_y()) }
+    on_meridian = Pixel { right: 0, up: Offset(sized.origin.y - label.middle_y()) }
     expect label.text == "{whole_degrees(sized.dome.direction(on_meridian).z.asin())}°"
     expect image.rows[label.middle_y()][ruler_x - 1] == color.faint_ink
   }

@@ -2,7 +2,7 @@
 import ./canvas { Canvas }
 import ./color { Color }
 import ./color_bar { ColorBar }
-import ./dome { Dome, Offset, Pixel }
+import ./dome { Dome, Offset, Origin, Pixel }
 import ./mount { Mount }
 import ./rates { Demand, Rate, Speed }
 
@@ -27,12 +27,12 @@ pub fn SkyMap.demand(self, pixel: Pixel) -> Demand {
   :finite(Rate.units((F64(@speed.units) * gain).round().to_int_clamped(low: @speed.units)))
 }
 
-// Paints the sky around a zenith at (zenith_x, zenith_y), and leaves every other pixel as it was.
-pub fn SkyMap.paint(self, edit image: Canvas, zenith_x: Int, zenith_y: Int) {
+// Paints the sky, and leaves every other pixel as it was.
+pub fn SkyMap.paint(self, edit image: Canvas, origin: Origin) {
   claim image.has_size_of(old image)
   claim every y in 0..image.rows.size {
     every x in 0..image.width {
-      image.rows[y][x] == @color_over((old image).rows[y][x], x - zenith_x, zenith_y - y)
+      image.rows[y][x] == @color_over((old image).rows[y][x], origin, x, y)
     }
   }
 
@@ -41,29 +41,30 @@ pub fn SkyMap.paint(self, edit image: Canvas, zenith_x: Int, zenith_y: Int) {
     // The rows still to be painted are as they were. The prover finds the rest of the invariant.
     invariant every row in y..image.rows.size { image.rows[row] == before.rows[row] }
 
-    @paint_row(edit image, y, zenith_x, Offset(zenith_y - y))
+    @paint_row(edit image, origin, y)
   }
 }
 
-fn SkyMap.paint_row(self, edit image: Canvas, y: Int, zenith_x: Int, up: Offset) {
+fn SkyMap.paint_row(self, edit image: Canvas, origin: Origin, y: Int) {
   require 0 <= y < image.rows.size
   claim image.has_size_of(old image)
   claim every row in 0..image.rows.size { row == y or image.rows[row] == (old image).rows[row] }
   claim every x in 0..image.width {
-    image.rows[y][x] == @color_over((old image).rows[y][x], x - zenith_x, up)
+    image.rows[y][x] == @color_over((old image).rows[y][x], origin, x, y)
   }
 
   spec before = image
   for x in 0..image.width {
     invariant every left in x..image.width { image.rows[y][left] == before.rows[y][left] }
 
-    pixel = Pixel { right: Offset(x - zenith_x), up }
+    pixel = origin.pixel_at(x, y)
     if @dome.is_sky(pixel) { image.set(x, y, @bar.color(@demand(pixel))) }
   }
 }
 
 // What a pixel has to show: its rate's color if it's within the circle, or else what's behind it.
-pub spec fn SkyMap.color_over(self, behind: Color, right: Int, up: Int) -> Color {
+pub spec fn SkyMap.color_over(self, behind: Color, origin: Origin, x: Int, y: Int) -> Color {
+  (right, up) = (x - origin.x, origin.y - y)
   if right * right + up * up > @dome.radius * @dome.radius { return behind }
   @bar.color(@demand(Pixel { right: Offset(right), up: Offset(up) }))
 }

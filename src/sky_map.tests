@@ -70,7 +70,7 @@ test "the whole dome matches the closed formula, apart from its keyholes" {
 fn sketch(kind: Kind) -> List<Text> {
   blank = Color { red: 0, green: 0, blue: 0 }
   var image = Canvas(10, 9, blank)
-  map_of(kind, 45.0, 1, 2, radius: 4).paint(edit image, 5, 4)
+  map_of(kind, 45.0, 1, 2, radius: 4).paint(edit image, Origin { x: 5, y: 4 })
   image.rows.map(
     row => row
       .map(c => {
