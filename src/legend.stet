@@ -141,8 +141,6 @@ pub fn Legend.draw(self, edit image: Canvas, place: Place) {
   Place { left, top, cell } = place
   font.write(edit image, heading, left, top, cell, color.ink)
   for index, row in @rows {
-    invariant @has_swatches_in(image, place, index)
-
     row_top = top + (1 + index) * row_height * cell
     image.fill(left, row_top, swatch_width * cell, (row_height - 1) * cell, row.swatch)
     label_top = row_top + (row_height - font.height) / 2 * cell

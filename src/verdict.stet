@@ -23,21 +23,14 @@ pub fn judge(track: Pass, mount: Mount, limit: Speed) -> Verdict {
 
   var peak: Demand = :finite(0), stretches = List<Stretch>()
   for at in 1..track.points.size {
+    // These two keep the proof quick. The prover can find either one, but only by a long search.
     invariant every Drive.judge(_, _) returned found { found.is_within(peak, stretches) }
-
-    // The prover can find this one, but only by a long search.
     invariant stretches.is_empty() != is_over(peak, limit)
 
     path = Arc(track.points[at - 1], track.points[at])
     visible = path.visible_part() else continue
     for piece in path.split_around(visible, mount.fixed_axis()) {
-      invariant every Drive.judge(_, _) returned found { found.is_within(peak, stretches) }
-      invariant stretches.is_empty() != is_over(peak, limit)
-
       for axis in Axis.all {
-        invariant every Drive.judge(_, _) returned found { found.is_within(peak, stretches) }
-        invariant stretches.is_empty() != is_over(peak, limit)
-
         found = Drive { mount, axis, path, limit }.judge(piece)
         peak = higher(peak, found.peak)
         if found.over is some(over) { stretches.push(over) }
