@@ -23,8 +23,10 @@ pub fn judge(track: Pass, mount: Mount, limit: Speed) -> Verdict {
 
   var peak: Demand = :finite(0), stretches = List<Stretch>()
   for at in 1..track.points.size {
-    // These two keep the proof quick. The prover can find either one, but only by a long search.
+    // This keeps the proof quick. The prover can find it too, but only by its longest search.
     invariant every Drive.judge(_, _) returned found { found.is_within(peak, stretches) }
+
+    // So does this, which would take it several seconds to find.
     invariant stretches.is_empty() != is_over(peak, limit)
 
     path = Arc(track.points[at - 1], track.points[at])
