@@ -27,10 +27,9 @@ pub fn Pixel.toward(azimuth: F64, distance: F64) -> Pixel {
 // Where a dome is in an image: the column and row of its zenith, which its pixels are counted from.
 pub data Origin { x: Int, y: Int }
 
-// Returns the dome's pixel that's at a column and row of the image.
-pub fn Origin.pixel_at(self, x: Int, y: Int) -> Pixel {
-  Pixel { right: Offset(x - @x), up: Offset(@y - y) }
-}
+// How far a column of the image is to the right of the zenith, and a row above it.
+pub fn Origin.right_at(self, x: Int) -> Offset { Offset(x - @x) }
+pub fn Origin.up_at(self, y: Int) -> Offset { Offset(@y - y) }
 
 // Returns the column and row of the image that one of the dome's pixels is at.
 pub fn Origin.locate(self, pixel: Pixel) -> (Int, Int) { (@x + pixel.right, @y - pixel.up) }

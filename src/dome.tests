@@ -18,7 +18,7 @@ test "north is at the top and east is on the left" {
 test "an image's rows count down, and a dome's count up" {
   origin = Origin { x: 100, y: 200 }
   expect origin.locate(Pixel { right: 3, up: 4 }) == (103, 196)
-  expect origin.pixel_at(103, 196) == Pixel { right: 3, up: 4 }
+  expect (origin.right_at(103), origin.up_at(196)) == (3, 4)
 }
 
 test "elevation falls evenly toward the horizon" {

@@ -53,11 +53,12 @@ fn SkyMap.paint_row(self, edit image: Canvas, origin: Origin, y: Int) {
     image.rows[y][x] == @color_over((old image).rows[y][x], origin, x, y)
   }
 
+  up = origin.up_at(y)
   spec before = image
   for x in 0..image.width {
     invariant every left in x..image.width { image.rows[y][left] == before.rows[y][left] }
 
-    pixel = origin.pixel_at(x, y)
+    pixel = Pixel { right: origin.right_at(x), up }
     if @dome.is_sky(pixel) { image.set(x, y, @bar.color(@demand(pixel))) }
   }
 }
