@@ -4,7 +4,8 @@ import server/scenarios { CommandResult, main_host, run_command, write_file }
 import ./main { judging, saved_maps, with_tool }
 import ./mount { Latitude }
 import ./sample_passes {
-  at_the_zenith, near_zenith, oddly_written, report_on, touching_the_horizon, warning,
+  at_the_zenith, near_zenith, oddly_written, readme_example, report_on, touching_the_horizon,
+  warning,
 }
 
 test "--passes prints a report, whatever the speed and radius, and changes no map" with scenarios {
@@ -22,8 +23,12 @@ test "--passes prints a report, whatever the speed and radius, and changes no ma
 
 test "passes whose lines are close get all three maps, a report and no warning" with scenarios {
   set_time_limit(120s)
-  (file, latitude) =
-    each((oddly_written, 40.0), (touching_the_horizon, 40.0), (at_the_zenith, 90.0))
+  (file, latitude) = each(
+    (readme_example, 40.0),
+    (oddly_written, 40.0),
+    (touching_the_horizon, 40.0),
+    (at_the_zenith, 90.0),
+  )
   with_tool(() => {
     write_file("passes.csv", file)
     options = "--latitude {latitude} --radius 150"

@@ -1,7 +1,21 @@
 import ./pass_file
 import ./sample_passes {
   at_the_zenith, crossing, fast_and_parked, from_the_pole, hidden, near_zenith, oddly_written,
-  report_on, rising, too_few_lines, touching_the_horizon, two_passes, warning,
+  readme_example, report_on, rising, too_few_lines, touching_the_horizon, two_passes, warning,
+}
+
+test "README.md's example" {
+  expect report_on(readme_example, 40.0, 5) == """
+    ISS (line 1)
+      alt-az 11.897 over
+        2027-01-07T18:00:09Z to 2027-01-07T18:00:21Z
+      equatorial 1.466 ok
+      x-y 1.041 ok
+    alt-az keeps up with 0 of 1
+    equatorial keeps up with 1 of 1
+    x-y keeps up with 1 of 1
+
+    """
 }
 
 test "a pass near the zenith" {

@@ -15,6 +15,17 @@ pub fn warning(pass: Str, line: Int) -> Text {
     + "add lines between them, or a blank line if a new pass begins there\n"
 }
 
+pub const readme_example = """
+  ISS,2027-01-07T18:00:00Z,287.758,73.961
+  ISS,2027-01-07T18:00:05Z,295.660,78.567
+  ISS,2027-01-07T18:00:10Z,313.855,82.801
+  ISS,2027-01-07T18:00:15Z,0.000,85.000
+  ISS,2027-01-07T18:00:20Z,46.145,82.801
+  ISS,2027-01-07T18:00:25Z,64.340,78.567
+  ISS,2027-01-07T18:00:30Z,72.242,73.961
+
+  """
+
 pub const near_zenith = """
   ISS,2027-01-07T18:00:00Z,274,60
   ISS,2027-01-07T18:01:00Z,86,60
