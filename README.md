@@ -135,14 +135,15 @@ Either refusal may come after a line that begins with `Limits:`, whose advice yo
 cover what's done with a rate once it's worked out. The rates themselves are tested against textbook
 angles and a closed formula. That the program finishes without a crash is also only tested.
 
-**The maps.** It's proved that each picture is drawn for the options that you gave, and that every
-pixel in the dome's circle has the color of the rate that was worked out for it, unless a dot makes
-it pink. A faster rate never falls in a lower band. Dotted or not, a sky pixel is white exactly when
-it holds a keyhole, and otherwise red exactly when its rate is at or above the limit. The legend has
-a swatch for every color on the dome, and these colors appear nowhere else. With `--plot`, each point
-that was read and is up has a dot of the right size, and without it there are none. Which point of
-the sky a pixel looks at, where a dot is centered, the spacing of the bands and all the lettering,
-including the legend's numbers, are only tested.
+**The maps.** It's proved that each picture is drawn for the options as they were read, and that
+every pixel in the dome's circle has the color of the rate that was worked out for it, unless a dot
+makes it pink. A faster rate never falls in a lower band, and no two bands share a color. Dotted or
+not, a sky pixel is white exactly when it holds a keyhole, and otherwise red exactly when its rate
+is at or above the limit. The legend has a swatch for every color on the dome, and no other pixel
+outside the circle has one of those colors. With `--plot`, each point that was read and is up has a
+dot of the right size, and without it there are none. Which point of the sky a pixel looks at, where
+a dot is centered, the spacing of the bands and all the lettering, including the legend's numbers,
+are only tested.
 
 **Saving.** It's proved that all three new maps are written before an old one is removed, that all
 the old ones are removed before a new one is put in place, and that saving succeeds only if all those
